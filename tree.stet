@@ -1,0 +1,97 @@
+// The pending changes, at most one for each key, in an AVL tree.
+//
+// The library's SortedMap would do, except that it can't take its order from a function.
+
+import ./change { Change }
+import ./order { KeyOrder }
+
+pub type Tree<K: Owned, V: Owned> = empty | node(Node<K, V>)
+
+pub type Node<K: Owned, V: Owned> {
+  change: Change<K, V>,
+  left: Tree<K, V>,
+  right: Tree<K, V>,
+  height: Size,
+}
+
+pub fn Tree.get(self, key: K, order: KeyOrder<K>) -> read Change<K, V>? {
+  from self
+
+  :node(node) = self else return none
+  if order.is_before(key, node.change.key()) { return node.left.get(key, order) }
+  if order.is_before(node.change.key(), key) { return node.right.get(key, order) }
+  node.change
+}
+
+// Stores a change, and returns the one that it replaces.
+pub fn Tree.put(edit self, take change: Change<K, V>, order: KeyOrder<K>) -> Change<K, V>? {
+  :node(node) = edit self else {
+    self = :node(Node { change, left: :empty, right: :empty, height: 1 })
+    return none
+  }
+
+  replaced = if order.is_before(change.key(), node.change.key()) {
+    node.left.put(change, order)
+  } else if order.is_before(node.change.key(), change.key()) {
+    node.right.put(change, order)
+  } else {
+    some(replace(edit node.change, change))
+  }
+
+  if replaced is none { node.rebalance() }
+  replaced
+}
+
+// Adds the changes to the end of `changes`, in key order.
+pub fn Tree.move_to(take self, edit changes: List<Change<K, V>>) {
+  :node(node) = take self else return
+  Node { change, left, right, .. } = take node
+  left.move_to(edit changes)
+  changes.push(change)
+  right.move_to(edit changes)
+}
+
+fn Tree.height(self) -> Size {
+  if self is :node(node) { node.height } else { 0 }
+}
+
+// Restores the balance after one side has grown or shrunk by a level.
+fn Node.rebalance(edit self) {
+  if @left.height() > @right.height() + 1 {
+    if edit @left is :node(child) and child.right.height() > child.left.height() {
+      child.rotate_left()
+    }
+
+    @rotate_right()
+  } else if @right.height() > @left.height() + 1 {
+    if edit @right is :node(child) and child.left.height() > child.right.height() {
+      child.rotate_right()
+    }
+
+    @rotate_left()
+  } else {
+    @update_height()
+  }
+}
+
+// The right child takes this node's place.
+fn Node.rotate_left(edit self) {
+  :node(child) = replace(edit @right, :empty) else panic("the taller side has a node")
+  var lowered = replace(edit self, child)
+  lowered.right = replace(edit @left, :empty)
+  lowered.update_height()
+  @left = :node(lowered)
+  @update_height()
+}
+
+// The left child takes this node's place.
+fn Node.rotate_right(edit self) {
+  :node(child) = replace(edit @left, :empty) else panic("the taller side has a node")
+  var lowered = replace(edit self, child)
+  lowered.left = replace(edit @right, :empty)
+  lowered.update_height()
+  @right = :node(lowered)
+  @update_height()
+}
+
+fn Node.update_height(edit self) { @height = max(@left.height(), @right.height()) + 1 }
