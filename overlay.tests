@@ -1,0 +1,75 @@
+import sim
+import tasks
+
+type SourceDown {}
+
+fn fruit() -> Map<Text, Int> { Map.of_pairs([("apple", 1), ("fig", 2), ("pear", 3)]) }
+fn new_overlay() -> Overlay<Text, Int> { Overlay.new(ascending) }
+fn in_fruit(key: Text) -> Int? { fruit().get(key) }
+fn in_broken_source(_key: Text) -> Int? { fail SourceDown {} }
+fn ignoring_case(a: Text, b: Text) -> Bool { a.lower_ascii() < b.lower_ascii() }
+
+test "a read sees pending changes first, and then the source" {
+  var edits = new_overlay()
+  edits.put("apple", 10)
+  edits.put("kiwi", 11)
+  edits.delete("fig")
+  values = ["apple", "fig", "kiwi", "pear", "plum"].map(key => edits.get(key, in_fruit))
+  expect values == [some(10), none, some(11), some(3), none]
+}
+
+test "the source is only asked about a key with no change, and its failure is passed on" {
+  var edits = new_overlay()
+  edits.put("apple", 10)
+  edits.delete("fig")
+  expect edits.get("apple", in_broken_source) == 10
+  expect edits.get("fig", in_broken_source) is none
+  expect edits.get("pear", in_broken_source) fails SourceDown {}
+}
+
+test "the change set has each key's last write, in key order" {
+  var edits = new_overlay()
+  edits.delete("pear")
+  edits.put("kiwi", 1)
+  edits.put("apple", 2)
+  edits.put("pear", 3)
+  edits.put("apple", 4)
+  edits.delete("kiwi")
+  expected: List<Change<Text, Int>> = [:put("apple", 4), :delete("kiwi"), :put("pear", 3)]
+  expect edits.changes() == expected and edits.has_changes()
+  expect edits.commit() == expected
+  expect edits.commit() == [] and not edits.has_changes()
+}
+
+test "after a discard, reads see the source alone" {
+  var edits = new_overlay()
+  edits.put("apple", 10)
+  edits.delete("fig")
+  edits.discard()
+  expect edits.get("apple", in_fruit) == 1 and edits.get("fig", in_fruit) == 2
+  expect edits.commit() == []
+}
+
+test "keys that tie are one key, spelled as it was last written" {
+  var edits = Overlay<Text, Int>.new(ignoring_case)
+  edits.put("kiwi", 1)
+  edits.put("KIWI", 2)
+  expect edits.get("Kiwi", _ => none) == 2
+  expect edits.commit() == [:put("KIWI", 2)]
+}
+
+test "a value of none isn't a deletion" {
+  var edits = Overlay<Int, Int?>.new(ascending)
+  edits.put(1, none)
+  expect edits.get(1, _ => some(some(5))) is some(value) and value is none
+}
+
+fn is_at_most(a: Int, b: Int) -> Bool { a <= b }
+
+test "a comparison that behaves as <= is caught at the first write" {
+  sim.allow_panics(1)
+  expect tasks.isolated(() => {
+    var edits = Overlay<Int, Int>.new(is_at_most)
+    edits.put(1, 1)
+  }) fails tasks.StopReport { reason: :panic, .. }
+}
