@@ -42,6 +42,35 @@ pub fn Tree.put(edit self, take change: Change<K, V>, order: KeyOrder<K>) -> Cha
   replaced
 }
 
+// Forgets a key's change, if it has one.
+pub fn Tree.remove(edit self, key: K, order: KeyOrder<K>) {
+  :node(node) = edit self else return
+  if order.is_before(key, node.change.key()) {
+    node.left.remove(key, order)
+  } else if order.is_before(node.change.key(), key) {
+    node.right.remove(key, order)
+  } else if node.right.pop_first() is some(next) {
+    node.change = next
+  } else {
+    self = replace(edit node.left, :empty)
+    return
+  }
+
+  node.rebalance()
+}
+
+fn Tree.pop_first(edit self) -> Change<K, V>? {
+  :node(node) = edit self else return none
+  if node.left.pop_first() is some(first) {
+    node.rebalance()
+    return first
+  }
+
+  right = replace(edit node.right, :empty)
+  :node(removed) = replace(edit self, right) else panic("this tree was a node")
+  removed.change
+}
+
 // Adds the changes to the end of `changes`, in key order.
 pub fn Tree.move_to(take self, edit changes: List<Change<K, V>>) {
   :node(node) = take self else return

@@ -18,12 +18,24 @@ fn expect_holds(tree: Tree<Int, Int>, model: Map<Int, Int>) {
   expect changes.map(change => change.key()) == model.keys().sorted()
 }
 
-test "a tree agrees with a Map, and stays balanced" (keys: List<u8>) {
+type SmallKey = Int where 0 <= it < 24
+type Step = put(SmallKey) | remove(SmallKey)
+
+test "a tree agrees with a Map, and stays balanced" (steps: List<Step>) {
   var tree: Tree<Int, Int> = :empty, model = Map<Int, Int>()
-  for value, key in keys {
-    replaced = tree.put(:put(key, value), by_number())
-    expect replaced == model.get(key).map(earlier => Change.put(Int(key), earlier))
-    model[key] = value
+  for value, step in steps {
+    match step {
+      :put(key) => {
+        replaced = tree.put(:put(key, value), by_number())
+        expect replaced == model.get(key).map(earlier => Change<Int, Int>.put(key, earlier))
+        model[key] = value
+      }
+      :remove(key) => {
+        tree.remove(key, by_number())
+        _ = model.swap_remove(key)
+      }
+    }
+
     expect_holds(tree, model)
   }
 }
@@ -38,4 +50,22 @@ test "rising, falling and scattered keys all make a balanced tree" {
 
   expect_holds(tree, model)
   expect tree.get(1009, by_number()) is none
+}
+
+test "a large tree stays balanced as its keys are removed in any order" {
+  put_stride = each(1, 210, 83)
+  remove_stride = each(1, 210, 55)
+  var tree: Tree<Int, Int> = :empty, model = Map<Int, Int>()
+  for n in 0..211 {
+    _ = tree.put(:put(n * put_stride % 211, n), by_number())
+    model[n * put_stride % 211] = n
+  }
+
+  for n in 0..211 {
+    tree.remove(n * remove_stride % 211, by_number())
+    _ = model.swap_remove(n * remove_stride % 211)
+    expect_holds(tree, model)
+  }
+
+  expect tree is :empty
 }
