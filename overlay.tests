@@ -73,3 +73,72 @@ test "a comparison that behaves as <= is caught at the first write" {
     edits.put(1, 1)
   }) fails tasks.StopReport { reason: :panic, .. }
 }
+
+test "a rollback undoes the writes since its savepoint, and can be repeated" {
+  var edits = new_overlay()
+  edits.put("apple", 10)
+  start = edits.savepoint()
+  for _ in 0..2 {
+    edits.delete("apple")
+    edits.put("fig", 20)
+    edits.put("fig", 21)
+    edits.rollback(start)
+    expect edits.changes() == [:put("apple", 10)] and edits.get("fig", in_fruit) == 2
+  }
+}
+
+test "a release keeps its writes, until an outer savepoint is rolled back to" {
+  var edits = new_overlay()
+  outer = edits.savepoint()
+  inner = edits.savepoint()
+  edits.put("kiwi", 1)
+  edits.release(inner)
+  expect edits.get("kiwi", in_fruit) == 1
+  edits.rollback(outer)
+  expect not edits.has_changes()
+}
+
+type Ending = released | outer_released | outer_rolled_back | committed | discarded
+
+test "a stale savepoint is refused, even once another has taken its place" {
+  var edits = new_overlay()
+  outer = edits.savepoint()
+  stale = edits.savepoint()
+  match each(Ending.all) {
+    :released => edits.release(stale)
+    :outer_released => edits.release(outer)
+    :outer_rolled_back => edits.rollback(outer)
+    :committed => _ = edits.commit()
+    :discarded => edits.discard()
+  }
+
+  for _ in 0..each(0..3) { _ = edits.savepoint() }
+  edits.put("kiwi", 1)
+  before = edits
+  expect not edits.is_open(stale)
+  expect edits.rollback(stale) fails StaleSavepoint {}
+  expect edits.release(stale) fails StaleSavepoint {}
+  expect edits == before
+}
+
+test "a rollback restores a key's spelling" {
+  var edits = Overlay<Text, Int>.new(ignoring_case)
+  edits.put("kiwi", 1)
+  start = edits.savepoint()
+  edits.put("KIWI", 2)
+  edits.rollback(start)
+  expect edits.commit() == [:put("kiwi", 1)]
+}
+
+test "old values are only kept while a savepoint could need them" {
+  var edits = new_overlay()
+  for n in 0..100 { edits.put("kiwi", n) }
+  expect edits.undo_log.is_empty()
+
+  start = edits.savepoint()
+  for n in 0..100 { edits.put("kiwi", n) }
+  for _ in 0..100 { edits.release(edits.savepoint()) }
+  expect edits.undo_log.size == 100 and edits.marks.size == 1
+  edits.release(start)
+  expect edits.undo_log.is_empty()
+}
