@@ -1,0 +1,165 @@
+// Compares an overlay with a model of SPEC.md's words: a list of the surviving writes, which are
+// made directly on a copy of the source whenever an answer is needed.
+
+import overlay { Change, Overlay, Savepoint, StaleSavepoint }
+import random
+
+const key_count = 12
+
+type SmallKey = Int where 0 <= it < key_count
+
+// Under `paired`, 0 and 1 are two spellings of one key, and so on.
+type Sorting = rising | falling | paired
+
+fn rank(key: Int, sorting: Sorting) -> Int {
+  match sorting {
+    :rising => key
+    :falling => -key
+    :paired => key / 2
+  }
+}
+
+fn ranks_lower(a: Int, b: Int, sorting: Sorting) -> Bool { rank(a, sorting) < rank(b, sorting) }
+
+// A plain store, whose rows are in key order.
+data Store { sorting: Sorting, rows: List<(Int, Int)> = [] }
+
+fn Store.get(self, key: Int) -> Int? {
+  (try @rows.first_where(row => rank(row.0, @sorting) == rank(key, @sorting))).1
+}
+
+fn Store.after(self, writes: [Change<Int, Int>]) -> Store {
+  var rows = @rows
+  for write in writes {
+    rows.retain(row => rank(row.0, @sorting) != rank(write.key(), @sorting))
+    if write is :put(key, value) { rows.push((key, value)) }
+  }
+
+  Store { sorting: @sorting, rows: rows.sorted_by(row => rank(row.0, @sorting)) }
+}
+
+// Every savepoint is remembered, so that stale ones are tried too.
+data Issued { savepoint: Savepoint<Int, Int>, write_count: Int, is_open: Bool }
+
+// A rollback or a release says how many savepoints to count back from the newest.
+type Step =
+  | put(SmallKey)
+  | delete(SmallKey)
+  | savepoint
+  | rollback(u8)
+  | release(u8)
+  | commit
+  | discard
+
+data Trial {
+  edits: Overlay<Int, Int>,
+  source: Store,
+  writes: List<Change<Int, Int>> = [],
+  issued: List<Issued> = [],
+}
+
+fn Trial.new(sorting: Sorting, keys: [SmallKey]) -> Trial {
+  source = Store { sorting }.after(keys.map(key => :put(key, -1 - key)))
+  Trial { edits: Overlay.new(ranks_lower(_, _, sorting)), source }
+}
+
+fn Trial.run(edit self, steps: [Step]) {
+  for value, step in steps {
+    @take_step(step, value)
+    @expect_agreement()
+  }
+}
+
+fn Trial.take_step(edit self, step: Step, value: Int) {
+  match step {
+    :put(key) => {
+      @edits.put(key, value)
+      @writes.push(:put(key, value))
+    }
+    :delete(key) => {
+      @edits.delete(key)
+      @writes.push(:delete(key))
+    }
+    :savepoint => {
+      savepoint = @edits.savepoint()
+      @issued.push(Issued { savepoint, write_count: @writes.size, is_open: true })
+    }
+    :rollback(back) => {
+      at = @counting_back(back) else return
+      if @issued[at].is_open {
+        @edits.rollback(@issued[at].savepoint)
+        @writes.truncate(@issued[at].write_count)
+        @close_from(at + 1)
+      } else {
+        expect @edits.rollback(@issued[at].savepoint) fails StaleSavepoint {}
+      }
+    }
+    :release(back) => {
+      at = @counting_back(back) else return
+      if @issued[at].is_open {
+        @edits.release(@issued[at].savepoint)
+        @close_from(at)
+      } else {
+        expect @edits.release(@issued[at].savepoint) fails StaleSavepoint {}
+      }
+    }
+    :commit => {
+      applied = @source.after(@edits.commit())
+      expect applied == @source.after(@writes)
+      @source = applied
+      @writes.clear()
+      @close_from(0)
+    }
+    :discard => {
+      @edits.discard()
+      @writes.clear()
+      @close_from(0)
+    }
+  }
+}
+
+fn Trial.counting_back(self, back: u8) -> Int? {
+  if @issued.is_empty() { none } else { @issued.size - 1 - Int(back) % @issued.size }
+}
+
+fn Trial.close_from(edit self, first: Int) {
+  for at in first..@issued.size { @issued[at].is_open = false }
+}
+
+fn Trial.expect_agreement(self) {
+  outcome = @source.after(@writes)
+  for key in 0..key_count {
+    expect @edits.get(key, k => @source.get(k)) == outcome.get(key)
+  }
+
+  for each in @issued { expect @edits.is_open(each.savepoint) == each.is_open }
+  expect @edits.has_changes() == not @writes.is_empty()
+
+  changes = @edits.changes()
+  expect @source.after(changes) == outcome
+  written = Set.of(@writes.map(write => rank(write.key(), @source.sorting)))
+  expect changes.map(change => rank(change.key(), @source.sorting)) == written.keys().sorted()
+}
+
+test "an overlay agrees with the model" (
+  sorting: Sorting,
+  keys: List<SmallKey>,
+  steps: List<Step>,
+) {
+  Trial.new(sorting, keys).run(steps)
+}
+
+// Generated steps commit or discard too often for savepoints to nest deeply.
+test "an overlay agrees with the model through long transactions" {
+  var rng = random.new(u64(each(0..6)))
+  var trial = Trial.new(each(Sorting.all), [1, 2, 3, 6, 8, 11])
+  trial.run(List.filled_by(150, _ => match rng.below(10) {
+    0..=2 => :put(rng.below(key_count))
+    3..=4 => :delete(rng.below(key_count))
+    5..=7 => :savepoint
+    8 => :rollback(u8(rng.below(6)))
+    else => :release(u8(rng.below(6)))
+  }))
+
+  trial.run([:commit])
+}
