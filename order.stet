@@ -4,3 +4,26 @@
 pub data KeyOrder<K: Owned> { is_before: fn(K, K) -> Bool }
 
 pub fn KeyOrder.is_same(self, a: K, b: K) -> Bool { not @is_before(a, b) and not @is_before(b, a) }
+
+// One end of a range of keys.
+pub type Bound<K: Owned> = unbounded | including(K) | excluding(K)
+
+pub data KeyRange<K: Owned> { start: Bound<K> = :unbounded, end: Bound<K> = :unbounded }
+
+// Whether a key is late enough for a range that begins at `start`.
+pub fn KeyOrder.has_reached(self, key: K, start: Bound<K>) -> Bool {
+  match start {
+    :unbounded => true
+    :including(first) => not @is_before(key, first)
+    :excluding(skipped) => @is_before(skipped, key)
+  }
+}
+
+// Whether a key is too late for a range that stops at `end`.
+pub fn KeyOrder.has_passed(self, key: K, end: Bound<K>) -> Bool {
+  match end {
+    :unbounded => false
+    :including(last) => @is_before(last, key)
+    :excluding(skipped) => not @is_before(key, skipped)
+  }
+}

@@ -6,12 +6,20 @@
 
 pub module
 
+part cursor
+
 import ./change as changes
 import ./order { KeyOrder }
 import ./tree { Tree }
 
 // `:put(key, value)` or `:delete(key)`.
 pub type Change<K: Owned, V: Owned> = changes.Change<K, V>
+
+// `:unbounded`, `:including(key)` or `:excluding(key)`.
+pub type Bound<K: Owned> = order.Bound<K>
+
+// The keys from a `start` to an `end`, each of which is unbounded unless it's given.
+pub type KeyRange<K: Owned> = order.KeyRange<K>
 
 // `pending` always holds the net effect of the surviving writes, so reads cost the same however
 // deeply savepoints nest.

@@ -3,7 +3,7 @@
 // The library's SortedMap would do, except that it can't take its order from a function.
 
 import ./change { Change }
-import ./order { KeyOrder }
+import ./order { Bound, KeyOrder }
 
 pub type Tree<K: Owned, V: Owned> = empty | node(Node<K, V>)
 
@@ -21,6 +21,15 @@ pub fn Tree.get(self, key: K, order: KeyOrder<K>) -> read Change<K, V>? {
   if order.is_before(key, node.change.key()) { return node.left.get(key, order) }
   if order.is_before(node.change.key(), key) { return node.right.get(key, order) }
   node.change
+}
+
+// Returns the change with the earliest key that has reached `start`.
+pub fn Tree.first_from(self, start: Bound<K>, order: KeyOrder<K>) -> read Change<K, V>? {
+  from self
+
+  :node(node) = self else return none
+  if not order.has_reached(node.change.key(), start) { return node.right.first_from(start, order) }
+  node.left.first_from(start, order) else node.change
 }
 
 // Stores a change, and returns the one that it replaces.

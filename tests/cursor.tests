@@ -1,0 +1,100 @@
+import overlay { Bound, Cursor, KeyRange, Overlay, ScanOutOfOrder, ascending }
+
+type SourceDown {}
+
+// A source that has the keys 0, 10, 20 and so on below `limit`, each with the value 0. It ignores
+// the range's end.
+fn scan_tens(range: KeyRange<Int>, limit: Int = 50, page_size: Int = 2) -> List<(Int, Int)> {
+  first = match range.start {
+    :unbounded => 0
+    :including(key) => max(key, 0).round_up(10)
+    :excluding(key) => max(key + 1, 0).round_up(10)
+  }
+
+  List.filled_by(page_size, n => (first + n * 10, 0)).filter(entry => entry.0 < limit)
+}
+
+fn scan_broken(_range: KeyRange<Int>) -> List<(Int, Int)> { fail SourceDown {} }
+
+fn edited() -> Overlay<Int, Int> {
+  var edits = Overlay<Int, Int>.new(ascending)
+  edits.put(-5, 1)
+  edits.delete(10)
+  edits.delete(15)
+  edits.put(20, 2)
+  edits.put(25, 3)
+  edits.put(99, 4)
+  edits
+}
+
+test "changes are merged with the source, whatever its page size" {
+  page_size = each(1..7)
+  entries = edited().entries(range => scan_tens(range, 50, page_size))
+  expect entries == [(-5, 1), (0, 0), (20, 2), (25, 3), (30, 0), (40, 0), (99, 4)]
+}
+
+fn keys_between(start: Bound<Int>, end: Bound<Int>) -> List<Int> {
+  edited().entries(KeyRange { start, end }, scan_tens).map(entry => entry.0)
+}
+
+test "a range's bounds apply to both the changes and the source" {
+  expect keys_between(:including(0), :including(25)) == [0, 20, 25]
+  expect keys_between(:excluding(0), :excluding(25)) == [20]
+  expect keys_between(:including(20), :including(30)) == [20, 25, 30]
+  expect keys_between(:excluding(20), :excluding(30)) == [25]
+  expect keys_between(:including(30), :including(20)) == []
+}
+
+test "a cursor sees the writes and rollbacks ahead of it" {
+  var edits = Overlay<Int, Int>.new(ascending), cursor = Cursor<Int, Int>.new()
+  expect cursor.next(edits, scan_tens) == (0, 0)
+  edits.put(0, 1)
+  edits.put(5, 2)
+  edits.delete(10)
+  start = edits.savepoint()
+  for key in [20, 30, 40] { edits.delete(key) }
+  expect cursor.next(edits, scan_tens) == (5, 2)
+  expect cursor.next(edits, scan_tens) is none
+  edits.rollback(start)
+  expect cursor.next(edits, scan_tens) == (20, 0)
+}
+
+test "a scan's failure is passed on, and the cursor can carry on afterward" {
+  edits = edited()
+  var cursor = Cursor<Int, Int>.new(KeyRange { start: :including(0) })
+  expect cursor.next(edits, scan_tens) == (0, 0)
+  expect cursor.next(edits, scan_broken) fails SourceDown {}
+  expect cursor.next(edits, scan_tens) == (20, 2)
+}
+
+test "a scan that breaks the order is refused" {
+  edits = edited()
+  expect edits.entries(_ => [(2, 0), (1, 0)]) fails ScanOutOfOrder {}
+  expect edits.entries(_ => [(1, 0), (1, 0)]) fails ScanOutOfOrder {}
+
+  // This one ignores where it's asked to start.
+  expect edits.entries(_ => [(1, 0), (2, 0)]) fails ScanOutOfOrder {}
+}
+
+test "a cursor only reads the pages that it needs" {
+  edits = edited()
+  var cursor = Cursor<Int, Int>.new(), scans = 0
+  for _ in 0..5 {
+    _ = cursor.next(edits, range => {
+      scans += 1
+      scan_tens(range, limit: 1_000_000_000)
+    })
+  }
+
+  expect scans == 2
+}
+
+test "a source that has run out isn't asked again for each change" {
+  var scans = 0
+  entries = edited().entries(_ => {
+    scans += 1
+    []
+  })
+
+  expect entries.size == 4 and scans == 1
+}
