@@ -1,7 +1,7 @@
 // Compares an overlay with a model of SPEC.md's words: a list of the surviving writes, which are
 // made directly on a copy of the source whenever an answer is needed.
 
-import overlay { Change, Overlay, Savepoint, StaleSavepoint }
+import overlay { Bound, Change, Cursor, KeyRange, Overlay, Savepoint, StaleSavepoint }
 import random
 
 const key_count = 12
@@ -28,6 +28,30 @@ fn Store.get(self, key: Int) -> Int? {
   (try @rows.first_where(row => rank(row.0, @sorting) == rank(key, @sorting))).1
 }
 
+fn Store.rows_in(self, range: KeyRange<Int>) -> List<(Int, Int)> {
+  low = match range.start {
+    :unbounded => Int.min_value()
+    :including(key) => rank(key, @sorting)
+    :excluding(key) => rank(key, @sorting) + 1
+  }
+
+  high = match range.end {
+    :unbounded => Int.max_value()
+    :including(key) => rank(key, @sorting)
+    :excluding(key) => rank(key, @sorting) - 1
+  }
+
+  @rows.filter(row => low <= rank(row.0, @sorting) <= high)
+}
+
+type PageSize = Int where 1 <= it <= 4
+data Paging { size: PageSize, ignores_end: Bool }
+
+fn Store.scan(self, range: KeyRange<Int>, paging: Paging) -> List<(Int, Int)> {
+  rows = @rows_in(if paging.ignores_end { KeyRange { start: range.start } } else { range })
+  copy rows.first_items(paging.size)
+}
+
 fn Store.after(self, writes: [Change<Int, Int>]) -> Store {
   var rows = @rows
   for write in writes {
@@ -41,6 +65,13 @@ fn Store.after(self, writes: [Change<Int, Int>]) -> Store {
 // Every savepoint is remembered, so that stale ones are tried too.
 data Issued { savepoint: Savepoint<Int, Int>, write_count: Int, is_open: Bool }
 
+data SmallBound { key: SmallKey?, is_included: Bool }
+
+fn SmallBound.bound(self) -> Bound<Int> {
+  key = @key else return :unbounded
+  if @is_included { :including(key) } else { :excluding(key) }
+}
+
 // A rollback or a release says how many savepoints to count back from the newest.
 type Step =
   | put(SmallKey)
@@ -50,17 +81,22 @@ type Step =
   | release(u8)
   | commit
   | discard
+  | new_cursor(SmallBound, SmallBound)
+  | advance_cursor
 
 data Trial {
   edits: Overlay<Int, Int>,
   source: Store,
+  paging: Paging,
+  cursor: Cursor<Int, Int> = Cursor.new(),
+  unvisited: KeyRange<Int> = KeyRange {},
   writes: List<Change<Int, Int>> = [],
   issued: List<Issued> = [],
 }
 
-fn Trial.new(sorting: Sorting, keys: [SmallKey]) -> Trial {
+fn Trial.new(sorting: Sorting, keys: [SmallKey], paging: Paging) -> Trial {
   source = Store { sorting }.after(keys.map(key => :put(key, -1 - key)))
-  Trial { edits: Overlay.new(ranks_lower(_, _, sorting)), source }
+  Trial { edits: Overlay.new(ranks_lower(_, _, sorting)), source, paging }
 }
 
 fn Trial.run(edit self, steps: [Step]) {
@@ -107,6 +143,7 @@ fn Trial.take_step(edit self, step: Step, value: Int) {
       applied = @source.after(@edits.commit())
       expect applied == @source.after(@writes)
       @source = applied
+      @cursor = Cursor.new(@unvisited)
       @writes.clear()
       @close_from(0)
     }
@@ -114,6 +151,15 @@ fn Trial.take_step(edit self, step: Step, value: Int) {
       @edits.discard()
       @writes.clear()
       @close_from(0)
+    }
+    :new_cursor(start, end) => {
+      @unvisited = KeyRange { start: start.bound(), end: end.bound() }
+      @cursor = Cursor.new(@unvisited)
+    }
+    :advance_cursor => {
+      entry = @cursor.next(@edits, range => @source.scan(range, @paging))
+      expect entry == @source.after(@writes).rows_in(@unvisited).first()
+      if entry is some((key, _)) { @unvisited.start = :excluding(key) }
     }
   }
 }
@@ -132,6 +178,9 @@ fn Trial.expect_agreement(self) {
     expect @edits.get(key, k => @source.get(k)) == outcome.get(key)
   }
 
+  expect @edits.entries(range => @source.scan(range, @paging)) == outcome.rows
+  in_range = @edits.entries(@unvisited, range => @source.scan(range, @paging))
+  expect in_range == outcome.rows_in(@unvisited)
   for each in @issued { expect @edits.is_open(each.savepoint) == each.is_open }
   expect @edits.has_changes() == not @writes.is_empty()
 
@@ -144,22 +193,33 @@ fn Trial.expect_agreement(self) {
 test "an overlay agrees with the model" (
   sorting: Sorting,
   keys: List<SmallKey>,
+  paging: Paging,
   steps: List<Step>,
 ) {
-  Trial.new(sorting, keys).run(steps)
+  Trial.new(sorting, keys, paging).run(steps)
 }
 
 // Generated steps commit or discard too often for savepoints to nest deeply.
 test "an overlay agrees with the model through long transactions" {
   var rng = random.new(u64(each(0..6)))
-  var trial = Trial.new(each(Sorting.all), [1, 2, 3, 6, 8, 11])
-  trial.run(List.filled_by(150, _ => match rng.below(10) {
+  paging = Paging { size: 1 + rng.below(4), ignores_end: rng.below(2) == 0 }
+  var trial = Trial.new(each(Sorting.all), [1, 2, 3, 6, 8, 11], paging)
+  trial.run(List.filled_by(150, _ => random_step(edit rng)))
+  trial.run([:commit])
+}
+
+fn random_step(edit rng: random.Rng) -> Step {
+  match rng.below(14) {
     0..=2 => :put(rng.below(key_count))
     3..=4 => :delete(rng.below(key_count))
     5..=7 => :savepoint
     8 => :rollback(u8(rng.below(6)))
-    else => :release(u8(rng.below(6)))
-  }))
+    9 => :release(u8(rng.below(6)))
+    10 => :new_cursor(random_bound(edit rng), random_bound(edit rng))
+    else => :advance_cursor
+  }
+}
 
-  trial.run([:commit])
+fn random_bound(edit rng: random.Rng) -> SmallBound {
+  SmallBound { key: SmallKey.of(rng.below(2 * key_count)), is_included: rng.below(2) == 0 }
 }
