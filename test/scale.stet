@@ -1,0 +1,72 @@
+// Runs a million writes and a million nested savepoints over a source of ten million entries,
+// checks the answers, and prints how long each part took. The source is computed, so it takes no
+// memory.
+
+import overlay { Cursor, KeyRange, Overlay, ascending }
+
+const write_count = 1_000_000
+const source_size = 10_000_000
+const page_size = 256
+
+data WrongAnswer { part: Text }
+
+// The source has the even keys from 0 up, each with the value 1.
+fn lookup(key: Int) -> Int? {
+  if key % 2 == 0 and 0 <= key < 2 * source_size { 1 } else { none }
+}
+
+fn scan(range: KeyRange<Int>) -> List<(Int, Int)> {
+  first = match range.start {
+    :unbounded => 0
+    :including(key) => key.ceil_div(2)
+    :excluding(key) => key / 2 + 1
+  }
+
+  List.filled_by((source_size - first).clamp(0, page_size), n => (2 * (first + n), 1))
+}
+
+// Visits each number below write_count once, in a scattered order.
+fn scattered(n: Int) -> Int { n * 618_033 % write_count }
+
+fn run_part<E>(name: Str, is_right: fn() -> Bool fails E) {
+  start = Clock.monotonic()
+  if not is_right() { fail WrongAnswer { part: name } }
+  Console.print("{name}: {(Clock.monotonic() - start).ms()} ms")
+}
+
+fn main() {
+  var edits = Overlay<Int, Int>.new(ascending)
+  run_part("scattered puts", () => {
+    for n in 0..write_count { edits.put(2 * scattered(n) + 1, 2) }
+    edits.has_changes()
+  })
+
+  run_part("reads", () => {
+    var total = 0
+    for n in 0..write_count { total += edits.get(scattered(n), lookup) else 0 }
+    total == write_count / 2 * 3
+  })
+
+  run_part("iteration", () => {
+    var cursor = Cursor<Int, Int>.new(), total = 0
+    while cursor.next(edits, scan) is some((_, value)) { total += value }
+    total == source_size + 2 * write_count
+  })
+
+  start = edits.savepoint()
+  run_part("rising deletions, each in a savepoint", () => {
+    for n in 0..write_count {
+      _ = edits.savepoint()
+      edits.delete(2 * n)
+    }
+
+    edits.entries(KeyRange { end: :excluding(2 * write_count) }, scan).size == write_count
+  })
+
+  run_part("rollback", () => {
+    edits.rollback(start)
+    edits.get(0, lookup) == 1
+  })
+
+  run_part("commit", () => edits.commit().size == write_count)
+}
