@@ -3,7 +3,15 @@
 // `is_before` has to behave as `<` does. Two keys are the same key if neither is before the other.
 pub data KeyOrder<K: Owned> { is_before: fn(K, K) -> Bool }
 
-pub fn KeyOrder.is_same(self, a: K, b: K) -> Bool { not @is_before(a, b) and not @is_before(b, a) }
+// Whether the comparison does behave as `<` does, which makes it a strict weak order.
+pub spec fn KeyOrder.is_valid(self) -> Bool {
+  (every a: K, b: K { not (@is_before(a, b) and @is_before(b, a)) })
+    and every a: K, b: K, c: K { not @is_before(a, c) or @is_before(a, b) or @is_before(b, c) }
+}
+
+pub spec fn KeyOrder.is_same(self, a: K, b: K) -> Bool {
+  not @is_before(a, b) and not @is_before(b, a)
+}
 
 // One end of a range of keys.
 pub type Bound<K: Owned> = unbounded | including(K) | excluding(K)

@@ -16,6 +16,7 @@ pub type Node<K: Owned, V: Owned> {
 
 pub fn Tree.get(self, key: K, order: KeyOrder<K>) -> read Change<K, V>? {
   from self
+  claim if @is_sorted(order) { identical(result, @find(key, order)) }
 
   :node(node) = self else return none
   if order.is_before(key, node.change.key()) { return node.left.get(key, order) }
@@ -26,6 +27,17 @@ pub fn Tree.get(self, key: K, order: KeyOrder<K>) -> read Change<K, V>? {
 // Returns the change with the earliest key that has reached `start`.
 pub fn Tree.first_from(self, start: Bound<K>, order: KeyOrder<K>) -> read Change<K, V>? {
   from self
+  claim if @is_sorted(order) and result is some(first) {
+    identical(@find(first.key(), order), some(first)) and order.has_reached(first.key(), start)
+  }
+
+  claim if @is_sorted(order) {
+    every key: K {
+      if @has(key, order) and order.has_reached(key, start) {
+        result is some(first) and not order.is_before(key, first.key())
+      }
+    }
+  }
 
   :node(node) = self else return none
   if not order.has_reached(node.change.key(), start) { return node.right.first_from(start, order) }
@@ -34,6 +46,26 @@ pub fn Tree.first_from(self, start: Bound<K>, order: KeyOrder<K>) -> read Change
 
 // Stores a change, and returns the one that it replaces.
 pub fn Tree.put(edit self, take change: Change<K, V>, order: KeyOrder<K>) -> Change<K, V>? {
+  spec was_sorted = (old self).is_sorted(order)
+
+  claim if was_sorted { @is_sorted(order) }
+  claim if was_sorted {
+    identical(result, (old self).find((old change).key(), order))
+  }
+
+  claim if was_sorted {
+    every key: K {
+      identical(
+        @find(key, order),
+        if order.is_same(key, (old change).key()) {
+          some(old change)
+        } else {
+          (old self).find(key, order)
+        },
+      )
+    }
+  }
+
   :node(node) = edit self else {
     self = :node(Node { change, left: :empty, right: :empty, height: 1 })
     return none
@@ -53,6 +85,19 @@ pub fn Tree.put(edit self, take change: Change<K, V>, order: KeyOrder<K>) -> Cha
 
 // Forgets a key's change, if it has one.
 pub fn Tree.remove(edit self, key: K, order: KeyOrder<K>) {
+  spec was_sorted = (old self).is_sorted(order)
+
+  claim if was_sorted { @is_sorted(order) }
+  claim if was_sorted {
+    every other: K {
+      if order.is_same(other, key) {
+        not @has(other, order)
+      } else {
+        identical(@find(other, order), (old self).find(other, order))
+      }
+    }
+  }
+
   :node(node) = edit self else return
   if order.is_before(key, node.change.key()) {
     node.left.remove(key, order)
@@ -69,6 +114,20 @@ pub fn Tree.remove(edit self, key: K, order: KeyOrder<K>) {
 }
 
 fn Tree.pop_first(edit self) -> Change<K, V>? {
+  claim (result is none) == (old self is :empty)
+  claim if result is none { self is :empty }
+  claim every order: KeyOrder<K> {
+    if (old self).is_sorted(order) and result is some(first) {
+      @is_sorted(order) and (old self).has(first.key(), order) and every key: K {
+        (if @has(key, order) { order.is_before(first.key(), key) })
+          and identical(
+            (old self).find(key, order),
+            if order.is_same(key, first.key()) { some(first) } else { @find(key, order) },
+          )
+      }
+    }
+  }
+
   :node(node) = edit self else return none
   if node.left.pop_first() is some(first) {
     node.rebalance()
@@ -95,6 +154,8 @@ fn Tree.height(self) -> Size {
 
 // Restores the balance after one side has grown or shrunk by a level.
 fn Node.rebalance(edit self) {
+  claim every order: KeyOrder<K> { @is_rearranged(old self, order) }
+
   if @left.height() > @right.height() + 1 {
     if edit @left is :node(child) and child.right.height() > child.left.height() {
       child.rotate_left()
@@ -114,6 +175,8 @@ fn Node.rebalance(edit self) {
 
 // The right child takes this node's place.
 fn Node.rotate_left(edit self) {
+  claim every order: KeyOrder<K> { @is_rearranged(old self, order) }
+
   :node(child) = replace(edit @right, :empty) else panic("the taller side has a node")
   var lowered = replace(edit self, child)
   lowered.right = replace(edit @left, :empty)
@@ -124,6 +187,8 @@ fn Node.rotate_left(edit self) {
 
 // The left child takes this node's place.
 fn Node.rotate_right(edit self) {
+  claim every order: KeyOrder<K> { @is_rearranged(old self, order) }
+
   :node(child) = replace(edit @left, :empty) else panic("the taller side has a node")
   var lowered = replace(edit self, child)
   lowered.left = replace(edit @right, :empty)
@@ -133,3 +198,43 @@ fn Node.rotate_right(edit self) {
 }
 
 fn Node.update_height(edit self) { @height = max(@left.height(), @right.height()) + 1 }
+
+// The claims above are written in terms of these definitions, which are never compiled.
+
+// A key's change, found by looking at every node.
+pub spec fn Tree.find(self, key: K, order: KeyOrder<K>) -> Change<K, V>? {
+  claim if result is some(change) { order.is_same(key, change.key()) }
+
+  :node(node) = self else return none
+  if node.left.find(key, order) is some(change) { return change }
+  if order.is_same(key, node.change.key()) { node.change } else { node.right.find(key, order) }
+}
+
+pub spec fn Tree.has(self, key: K, order: KeyOrder<K>) -> Bool { @find(key, order) is not none }
+
+// Whether the order is valid, and the tree is a search tree by it.
+pub spec fn Tree.is_sorted(self, order: KeyOrder<K>) -> Bool {
+  claim if result { order.is_valid() }
+  claim if result and self is :node(node) { @has(node.change.key(), order) }
+
+  :node(node) = self else return order.is_valid()
+  node.left.is_sorted(order)
+    and node.right.is_sorted(order)
+    and (every key: K {
+      if node.left.has(key, order) { order.is_before(key, node.change.key()) }
+    })
+    and (every key: K {
+      if node.right.has(key, order) { order.is_before(node.change.key(), key) }
+    })
+}
+
+// Whether a node holds the same changes as a sorted one did, and is still sorted.
+spec fn Node.is_rearranged(self, before: Node<K, V>, order: KeyOrder<K>) -> Bool {
+  was = Tree<K, V>.node(before)
+  now = Tree<K, V>.node(self)
+  if was.is_sorted(order) {
+    now.is_sorted(order) and every key: K { identical(now.find(key, order), was.find(key, order)) }
+  } else {
+    true
+  }
+}
