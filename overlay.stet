@@ -30,6 +30,27 @@ pub type Overlay<K: Owned + Copy, V: Owned + Copy> {
   marks: List<Mark> = [],  // The open savepoints, oldest first.
   next_serial: Int = 0,  // This never starts over, since that would revive stale savepoints.
 }
+  claim if @order.is_valid() { @pending.is_sorted(@order) }
+  claim every mark in @marks {
+    mark.serial < @next_serial and mark.log_size <= @undo_log.size
+  }
+  claim every later, mark in @marks {
+    every earlier in 0..later { @marks[earlier].log_size <= mark.log_size }
+  }
+
+  claim every undo in @undo_log {
+    if @order.is_valid() and undo.previous is some(change) {
+      @order.is_same(undo.key, change.key())
+    }
+  }
+
+  claim every pub method { identical(@order, (old self).order) }
+
+  // A stale savepoint never opens again.
+  claim every pub method { @keeps_stale(old self) }
+
+  // What a savepoint goes back to never changes while it's open.
+  claim every pub method { @keeps_saved_views(old self) }
 
 // What a key's pending change was before a write. None means that it had none.
 type Undo<K: Owned, V: Owned> { key: K, previous: Change<K, V>? }
@@ -54,6 +75,8 @@ pub fn ascending<K: Ordered>(a: K, b: K) -> Bool { a < b }
 // `is_before` has to give the source's order, and behave as `<` does. Two keys are the same key if
 // neither is before the other.
 pub fn Overlay.new(take is_before: fn(K, K) -> Bool) -> Overlay<K, V> {
+  claim identical(result.order.is_before, old is_before) and result.is_blank()
+
   Overlay { order: KeyOrder { is_before } }
 }
 
@@ -64,6 +87,14 @@ pub fn Overlay.get<K: Owned + Copy, V: Owned + Copy, E>(
   key: K,
   lookup: fn(K) -> V? fails E,
 ) -> V? fails E {
+  claim if @has_valid_order() and @change_of(key) is some(change) {
+    succeeds and identical(result, change.value())
+  }
+
+  claim if @has_valid_order() and @change_of(key) is none and succeeds {
+    identical(result, lookup(key))
+  }
+
   change = @pending_change(key) else return lookup(key)
   some(try change.value())
 }
@@ -71,6 +102,7 @@ pub fn Overlay.get<K: Owned + Copy, V: Owned + Copy, E>(
 // Returns what a commit would do to a key, or none if it would leave the key alone.
 pub fn Overlay.pending_change(self, key: K) -> read Change<K, V>? {
   from self
+  claim if @has_valid_order() { identical(result, @change_of(key)) }
 
   @pending.get(key, @order)
 }
@@ -78,12 +110,23 @@ pub fn Overlay.pending_change(self, key: K) -> read Change<K, V>? {
 // Whether a commit would return any change.
 pub fn Overlay.has_changes(self) -> Bool { @pending is not :empty }
 
-pub fn Overlay.put(edit self, take key: K, take value: V) { @write(:put(key, value)) }
+pub fn Overlay.put(edit self, take key: K, take value: V) {
+  claim @has_written(old self, :put(old key, old value))
+
+  @write(:put(key, value))
+}
 
 // The key doesn't have to exist.
-pub fn Overlay.delete(edit self, take key: K) { @write(:delete(key)) }
+pub fn Overlay.delete(edit self, take key: K) {
+  claim @has_written(old self, :delete(old key))
+
+  @write(:delete(key))
+}
 
 fn Overlay.write(edit self, take change: Change<K, V>) {
+  claim @has_written(old self, old change) and @keeps_saved_views(old self)
+  claim identical(@order, (old self).order) and @next_serial == old @next_serial
+
   // With `<=`, no key would be the same as itself, and reads would silently miss every write.
   if @order.is_before(change.key(), change.key()) {
     panic("an overlay's comparison has to behave as < does, but it put a key before itself")
@@ -94,12 +137,35 @@ fn Overlay.write(edit self, take change: Change<K, V>) {
   } else {
     key = copy change.key()
     previous = @pending.put(change, @order)
+    prove every other: K {
+      if @has_valid_order() and @order.is_same(other, key) {
+        identical((old self).change_of(other), previous)
+      }
+    } by {
+      tree.ties_find_alike(old @pending, other, key, @order)
+    }
+
     @undo_log.push(Undo { key, previous })
+    prove identical(@undo_log[..@undo_log.size - 1], old @undo_log)
   }
 }
 
 // Opens a savepoint, inside any that are already open.
 pub fn Overlay.savepoint(edit self) -> Savepoint<K, V> {
+  claim not (old self).is_open(result) and not (old self).is_stale(result)
+  claim every other: Savepoint<K, V> {
+    @is_open(other) == (other == result or (old self).is_open(other))
+  }
+
+  claim every other: Savepoint<K, V> {
+    if (old self).is_open(other) { other.is_outside(result) }
+  }
+
+  claim every key: K {
+    identical(@change_of(key), (old self).change_of(key))
+      and identical(@saved_change_of(result, key), @change_of(key))
+  }
+
   savepoint = Savepoint<K, V> { depth: @marks.size, serial: @next_serial }
   @marks.push(Mark { serial: @next_serial, log_size: @undo_log.size })
   @next_serial += 1
@@ -114,10 +180,44 @@ pub fn Overlay.is_open(self, savepoint: Savepoint<K, V>) -> Bool {
 // Undoes every write since a savepoint. As in SQL, that savepoint stays open, and later ones become
 // stale.
 pub fn Overlay.rollback(edit self, savepoint: Savepoint<K, V>) fails StaleSavepoint {
+  claim fails == not (old self).is_open(savepoint)
+  claim if fails { identical(self, old self) }
+  claim if succeeds and @has_valid_order() {
+    every key: K {
+      identical(@change_of(key), (old self).saved_change_of(savepoint, key))
+    }
+  }
+
+  claim if succeeds {
+    every other: Savepoint<K, V> {
+      @is_open(other)
+        == ((old self).is_open(other) and (other == savepoint or other.is_outside(savepoint)))
+    }
+  }
+
   if not @is_open(savepoint) { fail StaleSavepoint {} }
   @marks.truncate(savepoint.depth + 1)
   log_size = @marks[savepoint.depth].log_size
   while @undo_log.size > log_size and @undo_log.pop() is some(undo) {
+    invariant log_size <= @undo_log.size
+    invariant if @order.is_valid() { @pending.is_sorted(@order) }
+    invariant every each in @undo_log {
+      if @order.is_valid() and each.previous is some(change) {
+        @order.is_same(each.key, change.key())
+      }
+    }
+
+    invariant if @order.is_valid() {
+      every size in 0..=log_size {
+        every key: K {
+          identical(
+            undone(@undo_log, size, key, @pending.find(key, @order), @order),
+            undone(old @undo_log, size, key, (old self).change_of(key), @order),
+          )
+        }
+      }
+    }
+
     match take undo.previous {
       some(previous) => _ = @pending.put(previous, @order)
       none => @pending.remove(undo.key, @order)
@@ -128,6 +228,15 @@ pub fn Overlay.rollback(edit self, savepoint: Savepoint<K, V>) fails StaleSavepo
 // Closes a savepoint and all later ones, and keeps their writes. Rolling back to an earlier
 // savepoint still undoes those.
 pub fn Overlay.release(edit self, savepoint: Savepoint<K, V>) fails StaleSavepoint {
+  claim fails == not (old self).is_open(savepoint)
+  claim if fails { identical(self, old self) }
+  claim every key: K { identical(@change_of(key), (old self).change_of(key)) }
+  claim if succeeds {
+    every other: Savepoint<K, V> {
+      @is_open(other) == ((old self).is_open(other) and other.is_outside(savepoint))
+    }
+  }
+
   if not @is_open(savepoint) { fail StaleSavepoint {} }
   @marks.truncate(savepoint.depth)
   if @marks.is_empty() { @undo_log = [] }
@@ -152,7 +261,77 @@ pub fn Overlay.changes(self) -> List<Change<K, V>> {
 
 // Forgets every write, and makes every savepoint stale. The overlay can be used again.
 pub fn Overlay.discard(edit self) {
+  claim @is_blank()
+
   @pending = :empty
   @undo_log = []
   @marks = []
+}
+
+// The claims above are written in terms of these definitions, which are never compiled.
+
+// Whether the comparison behaves as `<` does.
+pub spec fn Overlay.has_valid_order(self) -> Bool { @order.is_valid() }
+
+// A key's pending change. With the source, this decides what every read shows.
+pub spec fn Overlay.change_of(self, key: K) -> Change<K, V>? { @pending.find(key, @order) }
+
+// The pending change that a key had at an open savepoint.
+pub spec fn Overlay.saved_change_of(self, savepoint: Savepoint<K, V>, key: K) -> Change<K, V>? {
+  mark = @marks.get(savepoint.depth) else return none
+  undone(@undo_log, mark.log_size, key, @change_of(key), @order)
+}
+
+// What a key's change would be if the log were undone until it had `size` items.
+spec fn undone<K: Owned, V: Owned>(
+  log: [Undo<K, V>],
+  size: Int,
+  key: K,
+  current: Change<K, V>?,
+  order: KeyOrder<K>,
+) -> Change<K, V>? {
+  if log.size <= max(size, 0) { return current }
+  last = log[log.size - 1]
+  earlier = if order.is_same(key, last.key) { last.previous } else { current }
+  undone(log[..log.size - 1], size, key, earlier, order)
+}
+
+// Whether a savepoint's turn to be opened has come, and it's not open now.
+pub spec fn Overlay.is_stale(self, savepoint: Savepoint<K, V>) -> Bool {
+  savepoint.serial < @next_serial and not @is_open(savepoint)
+}
+
+// Of two open savepoints, whether this one was opened first.
+pub spec fn Savepoint.is_outside(self, other: Savepoint<K, V>) -> Bool { @depth < other.depth }
+
+// Whether there are no changes and no open savepoints.
+pub spec fn Overlay.is_blank(self) -> Bool {
+  (every key: K { @change_of(key) is none })
+    and every savepoint: Savepoint<K, V> { not @is_open(savepoint) }
+}
+
+// Whether a change has become its key's, while other keys and the savepoints were left alone.
+pub spec fn Overlay.has_written(self, before: Overlay<K, V>, change: Change<K, V>) -> Bool {
+  @marks == before.marks
+    and (not @has_valid_order() or every key: K {
+      identical(
+        @change_of(key),
+        if @order.is_same(key, change.key()) { some(change) } else { before.change_of(key) },
+      )
+    })
+}
+
+// Whether each savepoint that has stayed open still goes back to the same changes.
+pub spec fn Overlay.keeps_saved_views(self, before: Overlay<K, V>) -> Bool {
+  not @has_valid_order() or every savepoint: Savepoint<K, V>, key: K {
+    if before.is_open(savepoint) and @is_open(savepoint) {
+      identical(@saved_change_of(savepoint, key), before.saved_change_of(savepoint, key))
+    }
+  }
+}
+
+pub spec fn Overlay.keeps_stale(self, before: Overlay<K, V>) -> Bool {
+  every savepoint: Savepoint<K, V> {
+    if before.is_stale(savepoint) { @is_stale(savepoint) }
+  }
 }

@@ -238,3 +238,14 @@ spec fn Node.is_rearranged(self, before: Node<K, V>, order: KeyOrder<K>) -> Bool
     true
   }
 }
+
+// Two spellings of a key find the same change.
+pub proof fn ties_find_alike<K: Owned, V: Owned>(tree: Tree<K, V>, a: K, b: K, order: KeyOrder<K>) {
+  require order.is_valid(), order.is_same(a, b)
+  claim identical(tree.find(a, order), tree.find(b, order))
+
+  if tree is :node(node) {
+    ties_find_alike(node.left, a, b, order)
+    ties_find_alike(node.right, a, b, order)
+  }
+}
