@@ -91,8 +91,8 @@ pub fn Overlay.get<K: Owned + Copy, V: Owned + Copy, E>(
     succeeds and identical(result, change.value())
   }
 
-  claim if @has_valid_order() and @change_of(key) is none and succeeds {
-    identical(result, lookup(key))
+  claim if @has_valid_order() and @change_of(key) is none {
+    if lookup(key) returns stored { succeeds and identical(result, stored) } else { fails }
   }
 
   change = @pending_change(key) else return lookup(key)
@@ -245,6 +245,9 @@ pub fn Overlay.release(edit self, savepoint: Savepoint<K, V>) fails StaleSavepoi
 // Returns the change set, which has the last surviving write of each key, in key order. It may
 // delete a key that the source lacks. The overlay is left as `discard` leaves it.
 pub fn Overlay.commit(edit self) -> List<Change<K, V>> {
+  claim (old self).has_change_set(result) and @is_blank()
+
+  proof if @has_valid_order() { tree.list_matches(@pending, @order) }
   var change_set = List<Change<K, V>>()
   replace(edit @pending, :empty).move_to(edit change_set)
   @discard()
@@ -254,6 +257,9 @@ pub fn Overlay.commit(edit self) -> List<Change<K, V>> {
 // Returns a copy of what `commit` would, and keeps the writes. If applying them can fail, apply
 // these, and call `discard` once that has worked.
 pub fn Overlay.changes(self) -> List<Change<K, V>> {
+  claim @has_change_set(result)
+
+  proof if @has_valid_order() { tree.list_matches(@pending, @order) }
   var change_set = List<Change<K, V>>()
   @pending.move_to(edit change_set)
   change_set
@@ -318,6 +324,14 @@ pub spec fn Overlay.has_written(self, before: Overlay<K, V>, change: Change<K, V
         @change_of(key),
         if @order.is_same(key, change.key()) { some(change) } else { before.change_of(key) },
       )
+    })
+}
+
+// Whether a list has no key twice, and applying it does to each key what its pending change says.
+pub spec fn Overlay.has_change_set(self, change_set: [Change<K, V>]) -> Bool {
+  not @has_valid_order()
+    or (changes.is_in_key_order(change_set, @order) and every key: K {
+      identical(changes.last_write(change_set, key, @order), @change_of(key))
     })
 }
 

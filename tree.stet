@@ -2,7 +2,7 @@
 //
 // The library's SortedMap would do, except that it can't take its order from a function.
 
-import ./change { Change }
+import ./change { Change, is_in_key_order, last_write }
 import ./order { Bound, KeyOrder }
 
 pub type Tree<K: Owned, V: Owned> = empty | node(Node<K, V>)
@@ -141,6 +141,8 @@ fn Tree.pop_first(edit self) -> Change<K, V>? {
 
 // Adds the changes to the end of `changes`, in key order.
 pub fn Tree.move_to(take self, edit changes: List<Change<K, V>>) {
+  claim identical(changes, old changes + (old self).list())
+
   :node(node) = take self else return
   Node { change, left, right, .. } = take node
   left.move_to(edit changes)
@@ -212,6 +214,12 @@ pub spec fn Tree.find(self, key: K, order: KeyOrder<K>) -> Change<K, V>? {
 
 pub spec fn Tree.has(self, key: K, order: KeyOrder<K>) -> Bool { @find(key, order) is not none }
 
+// The changes, from left to right.
+pub spec fn Tree.list(self) -> [Change<K, V>] {
+  :node(node) = self else return []
+  node.left.list() + [node.change] + node.right.list()
+}
+
 // Whether the order is valid, and the tree is a search tree by it.
 pub spec fn Tree.is_sorted(self, order: KeyOrder<K>) -> Bool {
   claim if result { order.is_valid() }
@@ -247,5 +255,42 @@ pub proof fn ties_find_alike<K: Owned, V: Owned>(tree: Tree<K, V>, a: K, b: K, o
   if tree is :node(node) {
     ties_find_alike(node.left, a, b, order)
     ties_find_alike(node.right, a, b, order)
+  }
+}
+
+// A sorted tree's list is in key order, and has the same effect on each key as the tree does.
+pub proof fn list_matches<K: Owned, V: Owned>(tree: Tree<K, V>, order: KeyOrder<K>) {
+  require tree.is_sorted(order)
+  claim every change in tree.list() { tree.has(change.key(), order) }
+  claim is_in_key_order(tree.list(), order)
+  claim every key: K {
+    identical(last_write(tree.list(), key, order), tree.find(key, order))
+  }
+
+  if tree is :node(node) {
+    list_matches(node.left, order)
+    list_matches(node.right, order)
+    prove every key: K {
+      identical(last_write(tree.list(), key, order), tree.find(key, order))
+    } by {
+      later_writes_win(node.left.list() + [node.change], node.right.list(), key, order)
+      later_writes_win(node.left.list(), [node.change], key, order)
+    }
+  }
+}
+
+proof fn later_writes_win<K: Owned, V: Owned>(
+  earlier: [Change<K, V>],
+  later: [Change<K, V>],
+  key: K,
+  order: KeyOrder<K>,
+) {
+  claim identical(
+    last_write(earlier + later, key, order),
+    last_write(later, key, order) else last_write(earlier, key, order),
+  )
+
+  if later.size > 0 {
+    later_writes_win(earlier, later[..later.size - 1], key, order)
   }
 }
