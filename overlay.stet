@@ -276,6 +276,8 @@ pub fn Overlay.discard(edit self) {
 
 // The claims above are written in terms of these definitions, which are never compiled.
 
+internal spec fn Overlay.key_order(self) -> KeyOrder<K> { @order }
+
 // Whether the comparison behaves as `<` does.
 pub spec fn Overlay.has_valid_order(self) -> Bool { @order.is_valid() }
 
