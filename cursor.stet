@@ -27,7 +27,14 @@ ScanOutOfOrder is Shown {
   }
 }
 
-pub fn Cursor.new(take range: KeyRange<K> = KeyRange {}) -> Cursor<K, V> { Cursor { rest: range } }
+pub fn Cursor.new(take range: KeyRange<K> = KeyRange {}) -> Cursor<K, V> {
+  claim identical(result.rest, old range)
+  claim every source: Source<K, V>, order: KeyOrder<K> {
+    result.ahead.is_at(result.rest, source, order)
+  }
+
+  Cursor { rest: range }
+}
 
 // Returns the next entry that the overlay shows now, or none if the range has no more. A call that
 // fails doesn't move the cursor, so it can be tried again.
@@ -36,16 +43,36 @@ pub fn Cursor.next<K: Owned + Copy, V: Owned + Copy, E>(
   overlay: Overlay<K, V>,
   scan: fn(KeyRange<K>) -> List<(K, V)> fails E,
 ) -> (K, V)? fails E | ScanOutOfOrder {
+  claim if succeeds and result is some(entry) {
+    identical(@rest, KeyRange { start: :excluding(entry.0), end: old @rest.end })
+  } else {
+    identical(@rest, old @rest)
+  }
+
+  // Whatever source the scan reads, this is the first entry left in the range after a commit.
+  claim every source: Source<K, V> {
+    if (old self).reads(source, overlay, scan) {
+      succeeds and overlay.shows_first(result, old @rest, source) and @reads(source, overlay, scan)
+    }
+  }
+
   // These only go back into the cursor along with an entry, since a later rollback may bring back
   // the deleted keys that they skip.
   var rest = copy @rest, ahead = replace(edit @ahead, ReadAhead {})
   loop {
+    invariant identical(rest.end, @rest.end)
+    invariant every source: Source<K, V> {
+      if (old self).reads(source, overlay, scan) {
+        ahead.is_at(rest, source, overlay.order)
+          and overlay.skips_nothing(@rest, rest.start, source)
+      }
+    }
+
     if ahead.entries.is_empty() and not ahead.is_complete {
       ahead = ReadAhead.of(scan(rest), rest.start, overlay.order)
     }
 
-    pending = overlay.pending.first_from(rest.start, overlay.order)
-    next = try ahead.merge_next(pending, overlay.order)
+    next = try ahead.merge_next(overlay, rest)
     if overlay.order.has_passed(next.key(), rest.end) { return none }
     rest.start = :excluding(next.key())
     if take next is :put(key, value) {
@@ -57,6 +84,16 @@ pub fn Cursor.next<K: Owned + Copy, V: Owned + Copy, E>(
 }
 
 fn ReadAhead.of(take page: List<(K, V)>, start: Bound<K>, order: KeyOrder<K>) -> ReadAhead<K, V> {
+  claim every source: Source<K, V>, range: KeyRange<K> {
+    if order.is_valid()
+        and identical(range.start, start)
+        and source.has_page(old page, range, order) {
+      succeeds and result.is_at(range, source, order)
+    }
+  }
+
+  claim if succeeds { result.is_complete or not result.entries.is_empty() }
+
   if page.first() is some(first) and not order.has_reached(first.0, start) {
     fail ScanOutOfOrder {}
   }
@@ -74,10 +111,34 @@ fn ReadAhead.of(take page: List<(K, V)>, start: Bound<K>, order: KeyOrder<K>) ->
 // key, the change wins and the entry is dropped.
 fn ReadAhead.merge_next<K: Owned + Copy, V: Owned + Copy>(
   edit self,
-  pending: read Change<K, V>?,
-  order: KeyOrder<K>,
+  overlay: Overlay<K, V>,
+  rest: KeyRange<K>,
 ) -> Change<K, V>? {
-  if pending is some(change) {
+  proved require @is_complete or not @entries.is_empty()
+  claim every source: Source<K, V> {
+    if overlay.has_valid_order() and (old self).is_at(rest, source, overlay.order) {
+      match result {
+        some(next) => overlay.merges_first(next, rest, source)
+          and @is_at(
+            KeyRange { start: :excluding(next.key()), end: rest.end },
+            source,
+            overlay.order,
+          )
+        none => overlay.shows_first(none, rest, source)
+      }
+    }
+  }
+
+  order = overlay.order
+  if overlay.pending.first_from(rest.start, order) is some(change) {
+    prove every key: K {
+      if order.is_valid() and order.is_same(key, change.key()) {
+        identical(overlay.change_of(key), some(change))
+      }
+    } by {
+      tree.ties_find_alike(overlay.pending, key, change.key(), order)
+    }
+
     stored = @entries.last() else return change
     if order.is_before(change.key(), stored.0) { return change }
     if not order.is_before(stored.0, change.key()) {
@@ -100,4 +161,116 @@ pub fn Overlay.entries<K: Owned + Copy, V: Owned + Copy, E>(
   var cursor = Cursor<K, V>.new(range), entries = List<(K, V)>()
   while cursor.next(self, scan) is some(entry) { entries.push(entry) }
   entries
+}
+
+// The claims above are written in terms of these definitions, which are never compiled.
+
+// All that a source holds.
+spec data Source<K: Owned, V: Owned> { entries: List<(K, V)> }
+
+spec fn holds<K: Owned, V: Owned>(entries: [(K, V)], entry: (K, V)) -> Bool {
+  any each in entries { identical(each, entry) }
+}
+
+// Whether these are the source's first entries from a range's start, with no gaps.
+spec fn Source.begins_with(
+  self,
+  first: [(K, V)],
+  is_complete: Bool,
+  range: KeyRange<K>,
+  order: KeyOrder<K>,
+) -> Bool {
+  (every entry in first {
+    holds(@entries, entry) and order.has_reached(entry.0, range.start)
+  })
+    and every entry in @entries {
+      if order.is_within(entry.0, range) and not holds(first, entry) {
+        not is_complete and every each in first { order.is_before(each.0, entry.0) }
+      }
+    }
+}
+
+// Whether a page is one that a scan may return for a range.
+spec fn Source.has_page(self, page: [(K, V)], range: KeyRange<K>, order: KeyOrder<K>) -> Bool {
+  @begins_with(page, page.is_empty(), range, order) and every later in 0..page.size {
+    every earlier in 0..later { order.is_before(page[earlier].0, page[later].0) }
+  }
+}
+
+spec fn ReadAhead.is_at(self, rest: KeyRange<K>, source: Source<K, V>, order: KeyOrder<K>) -> Bool {
+  source.begins_with(@entries, @is_complete, rest, order) and every later in 0..@entries.size {
+    every earlier in 0..later { order.is_before(@entries[later].0, @entries[earlier].0) }
+  }
+}
+
+// Whether the comparison is valid, and the scan and the cursor's page both come from this source.
+spec fn Cursor.reads<K: Owned + Copy, V: Owned + Copy, E>(
+  self,
+  source: Source<K, V>,
+  overlay: Overlay<K, V>,
+  scan: fn(KeyRange<K>) -> List<(K, V)> fails E,
+) -> Bool {
+  overlay.has_valid_order()
+    and @ahead.is_at(@rest, source, overlay.order)
+    and every range: KeyRange<K> {
+      scan(range) returns page and source.has_page(page, range, overlay.order)
+    }
+}
+
+// Whether the source would hold an entry after a commit.
+spec fn Overlay.shows(self, entry: (K, V), source: Source<K, V>) -> Bool {
+  change = @change_of(entry.0) else return holds(source.entries, entry)
+  change is :put(key, value) and identical(key, entry.0) and identical(value, entry.1)
+}
+
+// Whether `found` is the first such entry in a range, or is none because there aren't any.
+spec fn Overlay.shows_first(
+  self,
+  found: (K, V)?,
+  range: KeyRange<K>,
+  source: Source<K, V>,
+) -> Bool {
+  (found is not some(first) or (@shows(first, source) and @order.is_within(first.0, range)))
+    and every entry: (K, V) {
+      if @shows(entry, source) and @order.is_within(entry.0, range) {
+        found is some(earliest) and not @order.is_before(entry.0, earliest.0)
+      }
+    }
+}
+
+// Whether a change is the first entry from a range's start, or a deletion that comes before it.
+spec fn Overlay.merges_first(
+  self,
+  next: Change<K, V>,
+  range: KeyRange<K>,
+  source: Source<K, V>,
+) -> Bool {
+  @order.has_reached(next.key(), range.start)
+    and (next is not :put(key, value) or @shows((key, value), source))
+    and every entry: (K, V) {
+      if @shows(entry, source) and @order.is_within(entry.0, range) {
+        if next is :put(_, _) {
+          not @order.is_before(entry.0, next.key())
+        } else {
+          @order.is_before(next.key(), entry.0)
+        }
+      }
+    }
+}
+
+// Whether moving a range's start forward to `start` leaves it with the same entries.
+spec fn Overlay.skips_nothing(
+  self,
+  range: KeyRange<K>,
+  start: Bound<K>,
+  source: Source<K, V>,
+) -> Bool {
+  (every key: K {
+    if @order.has_reached(key, start) { @order.has_reached(key, range.start) }
+  })
+    and every entry: (K, V) {
+      if @shows(entry, source) and @order.is_within(entry.0, range) {
+        @order.has_reached(entry.0, start)
+      }
+    }
 }

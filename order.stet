@@ -35,3 +35,7 @@ pub fn KeyOrder.has_passed(self, key: K, end: Bound<K>) -> Bool {
     :excluding(skipped) => not @is_before(key, skipped)
   }
 }
+
+pub spec fn KeyOrder.is_within(self, key: K, range: KeyRange<K>) -> Bool {
+  @has_reached(key, range.start) and not @has_passed(key, range.end)
+}
