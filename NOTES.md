@@ -12,3 +12,11 @@
 5. Rolling back gives me exactly what I saw at the savepoint, and releasing one loses none of my writes.
 6. A stale savepoint is refused, and nothing changes.
 7. Memory grows with my writes, and not with the source or with how much of it I read.
+
+## Other rules
+- Keys that tie under the comparison are one key. A write replaces its spelling as well as its value, so iteration and the change set show the last spelling that was written. They match the source's exactly if it does the same.
+- A commit is allowed while savepoints are open, and keeps their writes.
+- A cursor that has returned none, or has failed, stays just after the last entry that it returned, and can be asked again.
+- A range whose start is after its end is empty.
+- Iteration only goes forward, in the comparison's order.
+- A copy of an overlay is independent, and starts with the same savepoints open.
