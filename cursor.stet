@@ -60,7 +60,6 @@ pub fn Cursor.next<K: Owned + Copy, V: Owned + Copy, E>(
   // the deleted keys that they skip.
   var rest = copy @rest, ahead = replace(edit @ahead, ReadAhead {})
   loop {
-    invariant identical(rest.end, @rest.end)
     invariant every source: Source<K, V> {
       if (old self).reads(source, overlay, scan) {
         ahead.is_at(rest, source, overlay.order)

@@ -199,14 +199,7 @@ pub fn Overlay.rollback(edit self, savepoint: Savepoint<K, V>) fails StaleSavepo
   @marks.truncate(savepoint.depth + 1)
   log_size = @marks[savepoint.depth].log_size
   while @undo_log.size > log_size and @undo_log.pop() is some(undo) {
-    invariant log_size <= @undo_log.size
-    invariant if @order.is_valid() { @pending.is_sorted(@order) }
-    invariant every each in @undo_log {
-      if @order.is_valid() and each.previous is some(change) {
-        @order.is_same(each.key, change.key())
-      }
-    }
-
+    // Undoing the rest of the log would still reach this savepoint, or any earlier one.
     invariant if @order.is_valid() {
       every size in 0..=log_size {
         every key: K {
