@@ -88,7 +88,8 @@ pub fn Overlay.get<K: Owned + Copy, V: Owned + Copy, E>(
   lookup: fn(K) -> V? fails E,
 ) -> V? fails E {
   claim if @has_valid_order() and @change_of(key) is some(change) {
-    succeeds and identical(result, change.value())
+    succeeds
+      and if change is :put(_, value) { identical(result, some(value)) } else { result is none }
   }
 
   claim if @has_valid_order() and @change_of(key) is none {
