@@ -67,10 +67,13 @@ test "a value of none isn't a deletion" {
 fn is_at_most(a: Int, b: Int) -> Bool { a <= b }
 
 test "a comparison that behaves as <= is caught at the first write" {
+  is_put = each(true, false)
+  has_savepoint = each(true, false)
   sim.allow_panics(1)
   expect tasks.isolated(() => {
     var edits = Overlay<Int, Int>.new(is_at_most)
-    edits.put(1, 1)
+    if has_savepoint { _ = edits.savepoint() }
+    if is_put { edits.put(1, 1) } else { edits.delete(1) }
   }) fails tasks.StopReport { reason: :panic, .. }
 }
 
