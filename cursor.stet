@@ -93,11 +93,20 @@ fn ReadAhead.of(take page: List<(K, V)>, start: Bound<K>, order: KeyOrder<K>) ->
 
   claim if succeeds { result.is_complete or not result.entries.is_empty() }
 
+  // A page is refused if any of its keys is before the start, or any two are out of order.
+  claim if order.is_valid() {
+    succeeds
+      == (is_rising(old page, order)
+        and every entry in old page { order.has_reached(entry.0, start) })
+  }
+
   if page.first() is some(first) and not order.has_reached(first.0, start) {
     fail ScanOutOfOrder {}
   }
 
   for at in 1..page.size {
+    invariant if order.is_valid() and at <= page.size { is_rising(page[..at], order) }
+
     if not order.is_before(page[at - 1].0, page[at].0) { fail ScanOutOfOrder {} }
   }
 
@@ -191,8 +200,13 @@ spec fn Source.begins_with(
 
 // Whether a page is one that a scan may return for a range.
 spec fn Source.has_page(self, page: [(K, V)], range: KeyRange<K>, order: KeyOrder<K>) -> Bool {
-  @begins_with(page, page.is_empty(), range, order) and every later in 0..page.size {
-    every earlier in 0..later { order.is_before(page[earlier].0, page[later].0) }
+  @begins_with(page, page.is_empty(), range, order) and is_rising(page, order)
+}
+
+// Whether the keys only rise, so that none is there twice.
+spec fn is_rising<K: Owned, V: Owned>(entries: [(K, V)], order: KeyOrder<K>) -> Bool {
+  every later in 0..entries.size {
+    every earlier in 0..later { order.is_before(entries[earlier].0, entries[later].0) }
   }
 }
 

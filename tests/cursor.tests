@@ -76,6 +76,34 @@ test "a scan that breaks the order is refused" {
   expect edits.entries(_ => [(1, 0), (2, 0)]) fails ScanOutOfOrder {}
 }
 
+test "a page is refused wherever its order breaks" {
+  size = each(2..7)
+  at = each(1..size)
+  var page = List.filled_by(size, n => (10 * n, 0))
+  page[at].0 = page[at - 1].0 - each(0, 1)
+  expect Cursor<Int, Int>.new().next(edited(), _ => page) fails ScanOutOfOrder {}
+}
+
+fn first_from(start: Bound<Int>, page: List<(Int, Int)>) -> (Int, Int)? {
+  Cursor<Int, Int>.new(KeyRange { start }).next(Overlay.new(ascending), _ => page)
+}
+
+test "a page is refused if it begins before its range, whatever kind of start that has" {
+  expect first_from(:including(5), [(4, 0), (6, 0)]) fails ScanOutOfOrder {}
+  expect first_from(:including(5), [(5, 0), (6, 0)]) == (5, 0)
+  expect first_from(:excluding(5), [(5, 0), (6, 0)]) fails ScanOutOfOrder {}
+  expect first_from(:excluding(5), [(6, 0)]) == (6, 0)
+  expect first_from(:unbounded, [(Int.min_value(), 0)]) == (Int.min_value(), 0)
+}
+
+test "a refused page doesn't move the cursor, and none of it is kept" {
+  edits = edited()
+  var cursor = Cursor<Int, Int>.new(KeyRange { start: :including(0) })
+  expect cursor.next(edits, scan_tens) == (0, 0)
+  expect cursor.next(edits, _ => [(11, 0), (13, 0), (12, 0)]) fails ScanOutOfOrder {}
+  expect cursor.next(edits, scan_tens) == (20, 2)
+}
+
 test "a cursor only reads the pages that it needs" {
   edits = edited()
   var cursor = Cursor<Int, Int>.new(), scans = 0
