@@ -56,6 +56,12 @@ pub fn Cursor.next<K: Owned + Copy, V: Owned + Copy, E>(
     }
   }
 
+  // It stops at the first key past the range's end, even if that one is deleted.
+  claim before ReadAhead<K, V>.merge_next(_, _, range) {
+    identical(range.start, old @rest.start)
+      or (range.start is :excluding(key) and not overlay.order.has_passed(key, old @rest.end))
+  }
+
   // These only go back into the cursor along with an entry, since a later rollback may bring back
   // the deleted keys that they skip.
   var rest = copy @rest, ahead = replace(edit @ahead, ReadAhead {})

@@ -117,6 +117,33 @@ test "a cursor only reads the pages that it needs" {
   expect scans == 2
 }
 
+// Returns the ranges that `entries` asks the source for.
+fn ranges_scanned(edits: Overlay<Int, Int>, range: KeyRange<Int>) -> List<KeyRange<Int>> {
+  var asked = List<KeyRange<Int>>()
+  _ = edits.entries(range, rest => {
+    asked.push(rest)
+    scan_tens(rest, limit: 1_000_000_000)
+  })
+
+  asked
+}
+
+test "each scan is told where the range ends" {
+  end = each(Bound<Int>.including(45), :excluding(45))
+  expect ranges_scanned(edited(), KeyRange { start: :including(0), end }) == [
+    KeyRange { start: :including(0), end },
+    KeyRange { start: :excluding(10), end },
+    KeyRange { start: :excluding(30), end },
+  ]
+}
+
+test "the source isn't read for the deletions after a range" {
+  var edits = Overlay<Int, Int>.new(ascending)
+  for n in 1..1000 { edits.delete(10 * n) }
+  range = KeyRange { end: each(Bound<Int>.including(5), :excluding(10)) }
+  expect ranges_scanned(edits, range) == [range]
+}
+
 test "a source that has run out isn't asked again for each change" {
   var scans = 0
   entries = edited().entries(_ => {
