@@ -4,70 +4,103 @@ import ./change { Change, is_in_key_order, last_write }
 import ./order { KeyOrder }
 import ./overlay { Overlay, Savepoint }
 
-// A rollback or a release names an open savepoint by its place, counting from the oldest.
-pub type Step = put(Int, Int) | delete(Int) | savepoint | rollback(Size) | release(Size)
+// A rollback or a release names any savepoint so far, open or stale, by its number from 0.
+pub type Step = put(Int, Int) | delete(Int) | savepoint | rollback(Size) | release(Size) | discard
 
-data Opened { savepoint: Savepoint<Int, Int>, write_count: Size }
+// What SPEC.md says that some steps come to, with no tree and no undo log.
+pub spec data History {
+  surviving: List<Change<Int, Int>> = [],
+  saved: List<List<Change<Int, Int>>> = [],  // The surviving writes at each savepoint so far.
+  open: List<Int> = [],                      // The numbers of the savepoints that aren't stale.
+  refusals: Int = 0,
+}
 
-pub data Outcome { change_set: List<Change<Int, Int>>, surviving: List<Change<Int, Int>> }
+pub spec fn history_of(steps: [Step]) -> History {
+  last = steps.last() else return History {}
+  history_of(steps[..steps.size - 1]).after(last)
+}
 
-// Takes any steps and commits, while keeping a plain list of the writes that survive. No open
-// savepoint is refused, and the change set does to each key what those writes would.
+pub spec fn History.after(self, step: Step) -> History {
+  match step {
+    :put(key, value) => History {
+      ..self,
+      surviving: @surviving + [Change<Int, Int>.put(key, value)],
+    }
+    :delete(key) => History { ..self, surviving: @surviving + [Change<Int, Int>.delete(key)] }
+    :savepoint => History { ..self, saved: @saved + [@surviving], open: @open + [@saved.size] }
+    :rollback(number) | :release(number) if number >= @saved.size => self
+    :rollback(number) | :release(number) if not @open.has(number) => History {
+      ..self,
+      refusals: @refusals + 1,
+    }
+    :rollback(number) => History {
+      ..self,
+      surviving: @saved[number],
+      open: @open.filter(each => each <= number),
+    }
+    :release(number) => History { ..self, open: @open.filter(each => each < number) }
+    :discard => History { ..self, surviving: [], open: [] }
+  }
+}
+
+pub data Outcome { change_set: List<Change<Int, Int>>, refusals: Int }
+
+// Takes any steps, and commits. Just the stale savepoints are refused, and the change set does to
+// each key what the surviving writes would.
 pub fn run_transaction(order: KeyOrder<Int>, steps: [Step]) -> Outcome {
   proved require order.is_valid()
-  claim succeeds and is_in_key_order(result.change_set, order)
-  claim if succeeds {
-    every key: Int {
-      last_write(result.change_set, key, order) == last_write(result.surviving, key, order)
-    }
+  claim result.refusals == history_of(steps).refusals
+  claim is_in_key_order(result.change_set, order)
+  claim every key: Int {
+    last_write(result.change_set, key, order) == last_write(history_of(steps).surviving, key, order)
   }
 
   var edits = Overlay<Int, Int>.new(order.is_before)
-  var surviving = List<Change<Int, Int>>(), opened = List<Opened>()
-  for step in steps {
+  var savepoints = List<Savepoint<Int, Int>>(), refusals = 0
+  spec var history = History {}
+  for done, step in steps {
+    invariant history == history_of(steps[..done])
     invariant identical(edits.key_order(), order)
-    invariant every key: Int { edits.change_of(key) == last_write(surviving, key, order) }
-    invariant every each in opened {
-      edits.is_open(each.savepoint) and each.write_count <= surviving.size
+    invariant refusals == history.refusals and savepoints.size == history.saved.size
+    invariant every key: Int {
+      edits.change_of(key) == last_write(history.surviving, key, order)
     }
 
-    invariant every each in opened {
+    invariant every number in history.open { 0 <= number < savepoints.size }
+    invariant every number, savepoint in savepoints {
+      if history.open.has(number) { edits.is_open(savepoint) } else { edits.is_stale(savepoint) }
+    }
+
+    invariant every number, savepoint in savepoints {
       every key: Int {
-        edits.saved_change_of(each.savepoint, key)
-          == last_write(surviving[..each.write_count], key, order)
+        if edits.is_open(savepoint) {
+          edits.saved_change_of(savepoint, key) == last_write(history.saved[number], key, order)
+        }
       }
     }
 
-    invariant every later, inner in opened {
-      every outer in opened[..later] {
-        outer.savepoint.is_outside(inner.savepoint) and outer.write_count <= inner.write_count
+    invariant every later, inner in savepoints {
+      every earlier in 0..later {
+        if edits.is_open(savepoints[earlier]) and edits.is_open(inner) {
+          savepoints[earlier].is_outside(inner)
+        }
       }
     }
 
+    spec history = history.after(step)
     match step {
-      :put(key, value) => {
-        edits.put(key, value)
-        surviving.push(:put(key, value))
+      :put(key, value) => edits.put(key, value)
+      :delete(key) => edits.delete(key)
+      :savepoint => savepoints.push(edits.savepoint())
+      :rollback(number) => edits.rollback(savepoints.get(number) else continue) catch _ {
+        refusals += 1
       }
-      :delete(key) => {
-        edits.delete(key)
-        surviving.push(:delete(key))
+      :release(number) => edits.release(savepoints.get(number) else continue) catch _ {
+        refusals += 1
       }
-      :savepoint =>
-        opened.push(Opened { savepoint: edits.savepoint(), write_count: surviving.size })
-      :rollback(place) => {
-        target = opened.get(place) else continue
-        edits.rollback(target.savepoint)
-        surviving.truncate(target.write_count)
-        opened.truncate(place + 1)
-      }
-      :release(place) => {
-        target = opened.get(place) else continue
-        edits.release(target.savepoint)
-        opened.truncate(place)
-      }
+      :discard => edits.discard()
     }
   }
 
-  Outcome { change_set: edits.commit(), surviving }
+  Outcome { change_set: edits.commit(), refusals }
 }
