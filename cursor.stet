@@ -51,8 +51,15 @@ pub fn Cursor.next<K: Owned + Copy, V: Owned + Copy, E>(
 
   // Whatever source the scan reads, this is the first entry left in the range after a commit.
   claim every source: Source<K, V> {
+    if (old self).reads(source, overlay, scan) and succeeds {
+      overlay.shows_first(result, old @rest, source)
+    }
+  }
+
+  // It only fails if the scan does, and either way it can carry on.
+  claim every source: Source<K, V> {
     if (old self).reads(source, overlay, scan) {
-      succeeds and overlay.shows_first(result, old @rest, source) and @reads(source, overlay, scan)
+      @reads(source, overlay, scan) and not fails ScanOutOfOrder and (succeeds or can_fail(scan))
     }
   }
 
@@ -232,8 +239,12 @@ spec fn Cursor.reads<K: Owned + Copy, V: Owned + Copy, E>(
   overlay.has_valid_order()
     and @ahead.is_at(@rest, source, overlay.order)
     and every range: KeyRange<K> {
-      scan(range) returns page and source.has_page(page, range, overlay.order)
+      if scan(range) returns page { source.has_page(page, range, overlay.order) }
     }
+}
+
+spec fn can_fail<K: Owned, V: Owned, E>(scan: fn(KeyRange<K>) -> List<(K, V)> fails E) -> Bool {
+  not every range: KeyRange<K> { scan(range) succeeds }
 }
 
 // Whether the source would hold an entry after a commit.

@@ -1,8 +1,8 @@
-// A law about a whole transaction. This file is only here for its proof, and users can't import it.
+// Laws about several calls. This file is only here for its proofs, and users can't import it.
 
 import ./change { Change, is_in_key_order, last_write }
 import ./order { KeyOrder }
-import ./overlay { Overlay, Savepoint }
+import ./overlay { Cursor, KeyRange, Overlay, Savepoint }
 
 // A rollback or a release names any savepoint so far, open or stale, by its number from 0.
 pub type Step = put(Int, Int) | delete(Int) | savepoint | rollback(Size) | release(Size) | discard
@@ -103,4 +103,27 @@ pub fn run_transaction(order: KeyOrder<Int>, steps: [Step]) -> Outcome {
   }
 
   Outcome { change_set: edits.commit(), refusals }
+}
+
+// A call that takes a function is only proved for the functions that it's given. These calls give
+// them every function that has no effects, including those that fail.
+
+pub data SourceDown {}
+
+// Each function returns none where the source fails.
+pub data AnySource {
+  try_lookup: fn(Int) -> Int??,
+  try_scan: fn(KeyRange<Int>) -> List<(Int, Int)>?,
+}
+
+pub fn get_from_any(edits: Overlay<Int, Int>, key: Int, source: AnySource) -> Int? {
+  edits.get(key, wanted => source.try_lookup(wanted) else fail SourceDown {})
+}
+
+pub fn next_from_any(
+  edit cursor: Cursor<Int, Int>,
+  edits: Overlay<Int, Int>,
+  source: AnySource,
+) -> (Int, Int)? {
+  cursor.next(edits, range => source.try_scan(range) else fail SourceDown {})
 }
