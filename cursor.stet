@@ -179,8 +179,44 @@ pub fn Overlay.entries<K: Owned + Copy, V: Owned + Copy, E>(
   take range: KeyRange<K> = KeyRange {},
   scan: fn(KeyRange<K>) -> List<(K, V)> fails E,
 ) -> List<(K, V)> fails E | ScanOutOfOrder {
+  // Whatever source the scan reads, these are its entries in the range after a commit.
+  claim every source: Source<K, V> {
+    if source.is_read_by(scan, @order) and succeeds {
+      is_rising(result, @order) and every entry: (K, V) {
+        holds(result, entry) == (@shows(entry, source) and @order.is_within(entry.0, old range))
+      }
+    }
+  }
+
+  // It only fails if the scan does.
+  claim every source: Source<K, V> {
+    if source.is_read_by(scan, @order) { not fails ScanOutOfOrder and (succeeds or can_fail(scan)) }
+  }
+
   var cursor = Cursor<K, V>.new(range), entries = List<(K, V)>()
-  while cursor.next(self, scan) is some(entry) { entries.push(entry) }
+  while cursor.next(self, scan) is some(entry) {
+    invariant identical(cursor.rest, KeyRange {
+      start: if entries.last() is some(last) { :excluding(last.0) } else { (old range).start },
+      end: (old range).end,
+    })
+
+    invariant every source: Source<K, V> {
+      if source.is_read_by(scan, @order) { cursor.reads(source, self, scan) }
+    }
+
+    invariant every source: Source<K, V> {
+      if source.is_read_by(scan, @order) { @shows_up_to_last(entries, old range, source) }
+    }
+
+    prove every source: Source<K, V> {
+      if source.is_read_by(scan, @order) { @shows_up_to_last(entries + [entry], old range, source) }
+    } by {
+      one_more_is_shown(self, entries, entry, old range, source)
+    }
+
+    entries.push(entry)
+  }
+
   entries
 }
 
@@ -226,6 +262,18 @@ spec fn is_rising<K: Owned, V: Owned>(entries: [(K, V)], order: KeyOrder<K>) -> 
 spec fn ReadAhead.is_at(self, rest: KeyRange<K>, source: Source<K, V>, order: KeyOrder<K>) -> Bool {
   source.begins_with(@entries, @is_complete, rest, order) and every later in 0..@entries.size {
     every earlier in 0..later { order.is_before(@entries[later].0, @entries[earlier].0) }
+  }
+}
+
+// Whether the comparison is valid, the source is in its order, and each page that the scan returns
+// is one of the source's.
+spec fn Source.is_read_by<K: Owned, V: Owned, E>(
+  self,
+  scan: fn(KeyRange<K>) -> List<(K, V)> fails E,
+  order: KeyOrder<K>,
+) -> Bool {
+  order.is_valid() and is_rising(@entries, order) and every range: KeyRange<K> {
+    if scan(range) returns page { @has_page(page, range, order) }
   }
 }
 
@@ -303,4 +351,73 @@ spec fn Overlay.skips_nothing(
         @order.has_reached(entry.0, start)
       }
     }
+}
+
+// Whether these are all the entries that a range shows, as far as the last of them.
+spec fn Overlay.shows_up_to_last(
+  self,
+  entries: [(K, V)],
+  range: KeyRange<K>,
+  source: Source<K, V>,
+) -> Bool {
+  is_rising(entries, @order) and every entry: (K, V) {
+    holds(entries, entry)
+      == (@shows(entry, source)
+        and @order.is_within(entry.0, range)
+        and entries.last() is some(last)
+        and not @order.is_before(last.0, entry.0))
+  }
+}
+
+// A key is shown with at most one spelling and value.
+proof fn ties_show_alike<K: Owned + Copy, V: Owned + Copy>(
+  overlay: Overlay<K, V>,
+  a: (K, V),
+  b: (K, V),
+  source: Source<K, V>,
+) {
+  require overlay.has_valid_order(), is_rising(source.entries, overlay.order)
+  require overlay.shows(a, source), overlay.shows(b, source), overlay.order.is_same(a.0, b.0)
+  claim identical(a, b)
+
+  tree.ties_find_alike(overlay.pending, a.0, b.0, overlay.order)
+}
+
+proof fn one_more_is_shown<K: Owned + Copy, V: Owned + Copy>(
+  overlay: Overlay<K, V>,
+  entries: [(K, V)],
+  next: (K, V),
+  range: KeyRange<K>,
+  source: Source<K, V>,
+) {
+  require overlay.has_valid_order(), is_rising(source.entries, overlay.order)
+  require overlay.shows_up_to_last(entries, range, source)
+  require overlay.shows_first(
+    next,
+    KeyRange {
+      start: if entries.last() is some(last) { :excluding(last.0) } else { range.start },
+      end: range.end,
+    },
+    source,
+  )
+  claim overlay.shows_up_to_last(entries + [next], range, source)
+
+  prove every entry: (K, V) {
+    if overlay.shows(entry, source) and overlay.order.is_same(entry.0, next.0) {
+      identical(entry, next)
+    }
+  } by {
+    ties_show_alike(overlay, entry, next, source)
+  }
+
+  prove every entry: (K, V) {
+    holds(entries + [next], entry) == (holds(entries, entry) or identical(entry, next))
+  }
+
+  prove if entries.last() is some(last) {
+    holds(entries, last) and overlay.order.is_before(last.0, next.0)
+  }
+
+  prove overlay.order.is_within(next.0, range)
+  prove is_rising(entries + [next], overlay.order)
 }

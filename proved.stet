@@ -127,3 +127,11 @@ pub fn next_from_any(
 ) -> (Int, Int)? {
   cursor.next(edits, range => source.try_scan(range) else fail SourceDown {})
 }
+
+pub fn entries_from_any(
+  edits: Overlay<Int, Int>,
+  range: KeyRange<Int>,
+  source: AnySource,
+) -> List<(Int, Int)> {
+  edits.entries(range, rest => source.try_scan(rest) else fail SourceDown {})
+}
