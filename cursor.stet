@@ -63,6 +63,13 @@ pub fn Cursor.next<K: Owned + Copy, V: Owned + Copy, E>(
     }
   }
 
+  // It never holds more of the source than the scan's largest page.
+  claim every limit: Size {
+    if has_pages_within(scan, limit) and old @ahead.entries.size <= limit {
+      @ahead.entries.size <= limit
+    }
+  }
+
   // It stops at the first key past the range's end, even if that one is deleted.
   claim before ReadAhead<K, V>.merge_next(_, _, range) {
     identical(range.start, old @rest.start)
@@ -77,6 +84,12 @@ pub fn Cursor.next<K: Owned + Copy, V: Owned + Copy, E>(
       if (old self).reads(source, overlay, scan) {
         ahead.is_at(rest, source, overlay.order)
           and overlay.skips_nothing(@rest, rest.start, source)
+      }
+    }
+
+    invariant every limit: Size {
+      if has_pages_within(scan, limit) and old @ahead.entries.size <= limit {
+        ahead.entries.size <= limit
       }
     }
 
@@ -105,6 +118,7 @@ fn ReadAhead.of(take page: List<(K, V)>, start: Bound<K>, order: KeyOrder<K>) ->
   }
 
   claim if succeeds { result.is_complete or not result.entries.is_empty() }
+  claim if succeeds { result.entries.size == (old page).size }
 
   // A page is refused if any of its keys is before the start, or any two are out of order.
   claim if order.is_valid() {
@@ -136,6 +150,7 @@ fn ReadAhead.merge_next<K: Owned + Copy, V: Owned + Copy>(
   rest: KeyRange<K>,
 ) -> Change<K, V>? {
   proved require @is_complete or not @entries.is_empty()
+  claim @entries.size <= old @entries.size
   claim every source: Source<K, V> {
     if overlay.has_valid_order() and (old self).is_at(rest, source, overlay.order) {
       match result {
@@ -293,6 +308,15 @@ spec fn Cursor.reads<K: Owned + Copy, V: Owned + Copy, E>(
 
 spec fn can_fail<K: Owned, V: Owned, E>(scan: fn(KeyRange<K>) -> List<(K, V)> fails E) -> Bool {
   not every range: KeyRange<K> { scan(range) succeeds }
+}
+
+spec fn has_pages_within<K: Owned, V: Owned, E>(
+  scan: fn(KeyRange<K>) -> List<(K, V)> fails E,
+  limit: Size,
+) -> Bool {
+  every range: KeyRange<K> {
+    if scan(range) returns page { page.size <= limit }
+  }
 }
 
 // Whether the source would hold an entry after a commit.

@@ -38,6 +38,8 @@ pub type Overlay<K: Owned + Copy, V: Owned + Copy> {
     every earlier in 0..later { @marks[earlier].log_size <= mark.log_size }
   }
 
+  // The log has nothing from before the oldest open savepoint.
+  claim if @marks.first() is some(oldest) { oldest.log_size == 0 } else { @undo_log.is_empty() }
   claim every undo in @undo_log {
     if @order.is_valid() and undo.previous is some(change) {
       @order.is_same(undo.key, change.key())
@@ -127,6 +129,7 @@ pub fn Overlay.delete(edit self, take key: K) {
 fn Overlay.write(edit self, take change: Change<K, V>) {
   claim @has_written(old self, old change) and @keeps_saved_views(old self)
   claim identical(@order, (old self).order) and @next_serial == old @next_serial
+  claim @undo_log.size <= old @undo_log.size + 1
 
   // With `<=`, no key would be the same as itself, and reads would silently miss every write.
   if @order.is_before(change.key(), change.key()) {
@@ -271,6 +274,13 @@ pub fn Overlay.discard(edit self) {
 // The claims above are written in terms of these definitions, which are never compiled.
 
 internal spec fn Overlay.key_order(self) -> KeyOrder<K> { @order }
+
+// How many old values are kept for rollbacks, now and when an open savepoint was made.
+internal spec fn Overlay.undo_count(self) -> Int { @undo_log.size }
+
+internal spec fn Overlay.saved_undo_count(self, savepoint: Savepoint<K, V>) -> Int {
+  @marks.get(savepoint.depth)?.log_size else 0
+}
 
 // Whether the comparison behaves as `<` does.
 pub spec fn Overlay.has_valid_order(self) -> Bool { @order.is_valid() }

@@ -43,7 +43,11 @@ pub spec fn History.after(self, step: Step) -> History {
   }
 }
 
-pub data Outcome { change_set: List<Change<Int, Int>>, refusals: Int }
+pub data Outcome {
+  before_commit: Overlay<Int, Int>,
+  change_set: List<Change<Int, Int>>,
+  refusals: Int,
+}
 
 // Takes any steps, and commits. Just the stale savepoints are refused, and the change set does to
 // each key what the surviving writes would.
@@ -54,6 +58,9 @@ pub fn run_transaction(order: KeyOrder<Int>, steps: [Step]) -> Outcome {
   claim every key: Int {
     last_write(result.change_set, key, order) == last_write(history_of(steps).surviving, key, order)
   }
+
+  // Writes that were rolled back or discarded leave nothing in the undo log.
+  claim result.before_commit.undo_count() <= history_of(steps).surviving.size
 
   var edits = Overlay<Int, Int>.new(order.is_before)
   var savepoints = List<Savepoint<Int, Int>>(), refusals = 0
@@ -87,6 +94,13 @@ pub fn run_transaction(order: KeyOrder<Int>, steps: [Step]) -> Outcome {
       }
     }
 
+    invariant edits.undo_count() <= history.surviving.size
+    invariant every number, savepoint in savepoints {
+      if edits.is_open(savepoint) {
+        edits.saved_undo_count(savepoint) <= history.saved[number].size
+      }
+    }
+
     spec history = history.after(step)
     match step {
       :put(key, value) => edits.put(key, value)
@@ -102,7 +116,8 @@ pub fn run_transaction(order: KeyOrder<Int>, steps: [Step]) -> Outcome {
     }
   }
 
-  Outcome { change_set: edits.commit(), refusals }
+  before_commit = edits
+  Outcome { before_commit, change_set: edits.commit(), refusals }
 }
 
 // A call that takes a function is only proved for the functions that it's given. These calls give
