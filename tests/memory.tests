@@ -1,0 +1,96 @@
+// Runs long jobs under a memory limit that they'd pass many times over if anything were left behind
+// by each round. The claims count items, so they wouldn't see a new field, or a list that's emptied
+// but keeps its room.
+
+import overlay { Cursor, KeyRange, Overlay, ascending }
+import tasks
+
+const limits = tasks.Limits { memory: 1 << 20 }
+const rounds = 1000
+
+// The rounds' values come to 16 times the limit.
+fn large_value() -> Text { "x".repeat(16 << 10) }
+
+type Ending = committed | discarded | released | rolled_back
+
+fn finish<V: Owned + Copy>(
+  edit edits: Overlay<Int, V>,
+  start: overlay.Savepoint<Int, V>,
+  ending: Ending,
+) {
+  match ending {
+    :committed => _ = edits.commit()
+    :discarded => edits.discard()
+    :released => edits.release(start)
+    :rolled_back => edits.rollback(start)
+  }
+}
+
+test "an overlay that's reused doesn't grow, however its savepoints end" {
+  ending = each(Ending.all)
+  expect tasks.isolated(limits, () => {
+    var edits = Overlay<Int, Text>.new(ascending)
+    for _ in 0..rounds {
+      start = edits.savepoint()
+      edits.put(1, large_value())
+      edits.put(1, large_value())
+      finish(edit edits, start, ending)
+    }
+  }) succeeds
+}
+
+test "writing one key again and again keeps only its last value" {
+  expect tasks.isolated(limits, () => {
+    var edits = Overlay<Int, Text>.new(ascending)
+    for _ in 0..rounds { edits.put(1, large_value()) }
+  }) succeeds
+}
+
+test "an overlay gives back the undo log's room when its last savepoint ends" {
+  ending = each(Ending.committed, :discarded, :released)
+  expect tasks.isolated(limits, () => {
+    var finished = List<Overlay<Int, Int>>()
+    for _ in 0..200 {
+      var edits = Overlay<Int, Int>.new(ascending)
+      start = edits.savepoint()
+      for n in 0..1000 { edits.put(1, n) }
+      finish(edit edits, start, ending)
+      finished.push(edits)
+    }
+  }) succeeds
+}
+
+// The source has a large value for each key from 0 to `rounds`, in pages of four.
+fn scan(range: KeyRange<Int>) -> List<(Int, Text)> {
+  first = match range.start {
+    :unbounded => 0
+    :including(key) => key
+    :excluding(key) => key + 1
+  }
+
+  List.filled_by((rounds - first).clamp(0, 4), n => (first + n, large_value()))
+}
+
+test "reading the whole source keeps none of it" {
+  seen = tasks.isolated(limits, () => {
+    edits = Overlay<Int, Text>.new(ascending)
+    var cursor = Cursor<Int, Text>.new(), count = 0
+    while cursor.next(edits, scan) is some((key, value)) {
+      if edits.get(key, _ => large_value()) == value { count += 1 }
+    }
+
+    count
+  })
+
+  expect seen == rounds
+}
+
+test "a cursor keeps none of the deleted entries that it skips" {
+  first = tasks.isolated(limits, () => {
+    var edits = Overlay<Int, Text>.new(ascending)
+    for key in 0..rounds - 1 { edits.delete(key) }
+    Cursor<Int, Text>.new().next(edits, scan)?.0
+  })
+
+  expect first == rounds - 1
+}
