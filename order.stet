@@ -20,6 +20,18 @@ pub data KeyRange<K: Owned> { start: Bound<K> = :unbounded, end: Bound<K> = :unb
 
 // Whether a key is late enough for a range that begins at `start`.
 pub fn KeyOrder.has_reached(self, key: K, start: Bound<K>) -> Bool {
+  // A later key has, an earlier one hasn't, and the start's own key has if it's included.
+  claim if @is_valid() {
+    result == match start {
+      :unbounded => true
+      :including(edge) | :excluding(edge) => if @is_same(key, edge) {
+        start is :including(_)
+      } else {
+        @is_before(edge, key)
+      }
+    }
+  }
+
   match start {
     :unbounded => true
     :including(first) => not @is_before(key, first)
@@ -29,6 +41,18 @@ pub fn KeyOrder.has_reached(self, key: K, start: Bound<K>) -> Bool {
 
 // Whether a key is too late for a range that stops at `end`.
 pub fn KeyOrder.has_passed(self, key: K, end: Bound<K>) -> Bool {
+  // A later key is, an earlier one isn't, and the end's own key is if it's excluded.
+  claim if @is_valid() {
+    result == match end {
+      :unbounded => false
+      :including(edge) | :excluding(edge) => if @is_same(key, edge) {
+        end is :excluding(_)
+      } else {
+        @is_before(edge, key)
+      }
+    }
+  }
+
   match end {
     :unbounded => false
     :including(last) => @is_before(last, key)

@@ -111,7 +111,13 @@ pub fn Overlay.pending_change(self, key: K) -> read Change<K, V>? {
 }
 
 // Whether a commit would return any change.
-pub fn Overlay.has_changes(self) -> Bool { @pending is not :empty }
+pub fn Overlay.has_changes(self) -> Bool {
+  claim if @has_valid_order() {
+    result == any key: K { @change_of(key) is not none }
+  }
+
+  @pending is not :empty
+}
 
 pub fn Overlay.put(edit self, take key: K, take value: V) {
   claim @has_written(old self, :put(old key, old value))

@@ -2,7 +2,7 @@
 
 import ./change { Change, is_in_key_order, last_write }
 import ./order { KeyOrder }
-import ./overlay { Cursor, KeyRange, Overlay, Savepoint }
+import ./overlay { Cursor, KeyRange, Overlay, Savepoint, ascending }
 
 // A rollback or a release names any savepoint so far, open or stale, by its number from 0.
 pub type Step = put(Int, Int) | delete(Int) | savepoint | rollback(Size) | release(Size) | discard
@@ -149,4 +149,12 @@ pub fn entries_from_any(
   source: AnySource,
 ) -> List<(Int, Int)> {
   edits.entries(range, rest => source.try_scan(rest) else fail SourceDown {})
+}
+
+// The other claims assume a valid comparison, so they'd say nothing if none were. `ascending` is.
+pub fn new_ascending() -> Overlay<Int, Int> {
+  claim result.has_valid_order()
+  claim every a: Int, b: Int { result.key_order().is_before(a, b) == (a < b) }
+
+  Overlay.new(ascending)
 }
