@@ -238,7 +238,7 @@ pub fn Overlay.entries<K: Owned + Copy, V: Owned + Copy, E>(
 // The claims above are written in terms of these definitions, which are never compiled.
 
 // All that a source holds.
-spec data Source<K: Owned, V: Owned> { entries: List<(K, V)> }
+internal spec data Source<K: Owned, V: Owned> { entries: List<(K, V)> }
 
 spec fn holds<K: Owned, V: Owned>(entries: [(K, V)], entry: (K, V)) -> Bool {
   any each in entries { identical(each, entry) }
@@ -263,12 +263,17 @@ spec fn Source.begins_with(
 }
 
 // Whether a page is one that a scan may return for a range.
-spec fn Source.has_page(self, page: [(K, V)], range: KeyRange<K>, order: KeyOrder<K>) -> Bool {
+internal spec fn Source.has_page(
+  self,
+  page: [(K, V)],
+  range: KeyRange<K>,
+  order: KeyOrder<K>,
+) -> Bool {
   @begins_with(page, page.is_empty(), range, order) and is_rising(page, order)
 }
 
 // Whether the keys only rise, so that none is there twice.
-spec fn is_rising<K: Owned, V: Owned>(entries: [(K, V)], order: KeyOrder<K>) -> Bool {
+internal spec fn is_rising<K: Owned, V: Owned>(entries: [(K, V)], order: KeyOrder<K>) -> Bool {
   every later in 0..entries.size {
     every earlier in 0..later { order.is_before(entries[earlier].0, entries[later].0) }
   }
@@ -282,7 +287,7 @@ spec fn ReadAhead.is_at(self, rest: KeyRange<K>, source: Source<K, V>, order: Ke
 
 // Whether the comparison is valid, the source is in its order, and each page that the scan returns
 // is one of the source's.
-spec fn Source.is_read_by<K: Owned, V: Owned, E>(
+internal spec fn Source.is_read_by<K: Owned, V: Owned, E>(
   self,
   scan: fn(KeyRange<K>) -> List<(K, V)> fails E,
   order: KeyOrder<K>,

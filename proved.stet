@@ -2,7 +2,7 @@
 
 import ./change { Change, is_in_key_order, last_write }
 import ./order { KeyOrder }
-import ./overlay { Cursor, KeyRange, Overlay, Savepoint, ascending }
+import ./overlay { Cursor, KeyRange, Overlay, Savepoint, Source, ascending, is_rising }
 
 // A rollback or a release names any savepoint so far, open or stale, by its number from 0.
 pub type Step = put(Int, Int) | delete(Int) | savepoint | rollback(Size) | release(Size) | discard
@@ -157,4 +157,46 @@ pub fn new_ascending() -> Overlay<Int, Int> {
   claim every a: Int, b: Int { result.key_order().is_before(a, b) == (a < b) }
 
   Overlay.new(ascending)
+}
+
+// The claims about iteration assume a scan that follows the rules, so they'd say nothing if no real
+// one did. This scan of a sorted list does, whatever its page size.
+fn scan_rows(
+  rows: [(Int, Int)],
+  order: KeyOrder<Int>,
+  page_size: Size,
+  range: KeyRange<Int>,
+) -> List<(Int, Int)> {
+  claim if order.is_valid() and is_rising(rows, order) and page_size > 0 {
+    Source<Int, Int> { entries: rows }.has_page(result, range, order)
+  }
+
+  first = rows.find_where(row => order.has_reached(row.0, range.start)) else rows.size
+  copy rows[first..min(first + page_size, rows.size)]
+}
+
+// Iterating over any sorted list shows just the rows that applying the change set would leave.
+pub fn iterate_rows(
+  edits: Overlay<Int, Int>,
+  order: KeyOrder<Int>,
+  rows: [(Int, Int)],
+  page_size: Size,
+  range: KeyRange<Int>,
+) -> List<(Int, Int)> {
+  proved require identical(edits.key_order(), order) and order.is_valid()
+  proved require is_rising(rows, order) and page_size > 0
+  claim succeeds and is_rising(result, order)
+  claim if succeeds {
+    every key: Int, value: Int {
+      result.has((key, value))
+        == (order.is_within(key, range) and match last_write(edits.changes(), key, order) {
+          some(change) => change == :put(key, value)
+          none => rows.has((key, value))
+        })
+    }
+  }
+
+  spec source = Source<Int, Int> { entries: rows }
+  prove source.is_read_by(rest => scan_rows(rows, order, page_size, rest), order)
+  edits.entries(range, rest => scan_rows(rows, order, page_size, rest))
 }
