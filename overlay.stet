@@ -31,6 +31,7 @@ pub type Overlay<K: Owned + Copy, V: Owned + Copy> {
   next_serial: Int = 0,  // This never starts over, since that would revive stale savepoints.
 }
   claim if @order.is_valid() { @pending.is_sorted(@order) }
+  claim @pending.is_balanced()
   claim every mark in @marks {
     mark.serial < @next_serial and mark.log_size <= @undo_log.size
   }

@@ -48,6 +48,10 @@ pub fn Tree.first_from(self, start: Bound<K>, order: KeyOrder<K>) -> read Change
 pub fn Tree.put(edit self, take change: Change<K, V>, order: KeyOrder<K>) -> Change<K, V>? {
   spec was_sorted = (old self).is_sorted(order)
 
+  claim if (old self).is_balanced() {
+    @is_balanced() and 0 <= @height() - (old self).height() <= if result is none { 1 } else { 0 }
+  }
+
   claim if was_sorted { @is_sorted(order) }
   claim if was_sorted {
     identical(result, (old self).find((old change).key(), order))
@@ -87,6 +91,7 @@ pub fn Tree.put(edit self, take change: Change<K, V>, order: KeyOrder<K>) -> Cha
 pub fn Tree.remove(edit self, key: K, order: KeyOrder<K>) {
   spec was_sorted = (old self).is_sorted(order)
 
+  claim if (old self).is_balanced() { @is_balanced() and 0 <= (old self).height() - @height() <= 1 }
   claim if was_sorted { @is_sorted(order) }
   claim if was_sorted {
     every other: K {
@@ -116,6 +121,7 @@ pub fn Tree.remove(edit self, key: K, order: KeyOrder<K>) {
 fn Tree.pop_first(edit self) -> Change<K, V>? {
   claim (result is none) == (old self is :empty)
   claim if result is none { self is :empty }
+  claim if (old self).is_balanced() { @is_balanced() and 0 <= (old self).height() - @height() <= 1 }
   claim every order: KeyOrder<K> {
     if (old self).is_sorted(order) and result is some(first) {
       @is_sorted(order) and (old self).has(first.key(), order) and every key: K {
@@ -156,7 +162,14 @@ fn Tree.height(self) -> Size {
 
 // Restores the balance after one side has grown or shrunk by a level.
 fn Node.rebalance(edit self) {
+  spec taller = max((old @left).height(), (old @right).height())
+  spec gap = taller - min((old @left).height(), (old @right).height())
+
   claim every order: KeyOrder<K> { @is_rearranged(old self, order) }
+  claim if (old @left).is_balanced() and (old @right).is_balanced() and gap <= 2 {
+    Tree<K, V>.node(self).is_balanced()
+      and (@height == taller + 1 or (gap == 2 and @height == taller))
+  }
 
   if @left.height() > @right.height() + 1 {
     if edit @left is :node(child) and child.right.height() > child.left.height() {
@@ -236,6 +249,15 @@ pub spec fn Tree.is_sorted(self, order: KeyOrder<K>) -> Bool {
     })
 }
 
+// Whether each node's height is right, and its sides differ by at most one level.
+pub spec fn Tree.is_balanced(self) -> Bool {
+  :node(node) = self else return true
+  node.left.is_balanced()
+    and node.right.is_balanced()
+    and node.height == max(node.left.height(), node.right.height()) + 1
+    and -1 <= node.left.height() - node.right.height() <= 1
+}
+
 // Whether a node holds the same changes as a sorted one did, and is still sorted.
 spec fn Node.is_rearranged(self, before: Node<K, V>, order: KeyOrder<K>) -> Bool {
   was = Tree<K, V>.node(before)
@@ -244,6 +266,17 @@ spec fn Node.is_rearranged(self, before: Node<K, V>, order: KeyOrder<K>) -> Bool
     now.is_sorted(order) and every key: K { identical(now.find(key, order), was.find(key, order)) }
   } else {
     true
+  }
+}
+
+// Two more levels take twice the changes, so a path through n of them has O(log n) nodes.
+pub proof fn balanced_is_shallow<K: Owned, V: Owned>(tree: Tree<K, V>) {
+  require tree.is_balanced()
+  claim tree.list().size + 1 >= 1 << (tree.height() / 2)
+
+  if tree is :node(node) {
+    balanced_is_shallow(node.left)
+    balanced_is_shallow(node.right)
   }
 }
 
