@@ -193,6 +193,7 @@ pub fn Overlay.is_open(self, savepoint: Savepoint<K, V>) -> Bool {
 pub fn Overlay.rollback(edit self, savepoint: Savepoint<K, V>) fails StaleSavepoint {
   claim fails == not (old self).is_open(savepoint)
   claim if fails { identical(self, old self) }
+  claim if succeeds { @undo_count() == (old self).saved_undo_count(savepoint) }
   claim if succeeds and @has_valid_order() {
     every key: K {
       identical(@change_of(key), (old self).saved_change_of(savepoint, key))
