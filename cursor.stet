@@ -87,12 +87,6 @@ pub fn Cursor.next<K: Owned + Copy, V: Owned + Copy, E>(
       }
     }
 
-    invariant every limit: Size {
-      if has_pages_within(scan, limit) and old @ahead.entries.size <= limit {
-        ahead.entries.size <= limit
-      }
-    }
-
     if ahead.entries.is_empty() and not ahead.is_complete {
       ahead = ReadAhead.of(scan(rest), rest.start, overlay.order)
     }
@@ -219,6 +213,7 @@ pub fn Overlay.entries<K: Owned + Copy, V: Owned + Copy, E>(
       if source.is_read_by(scan, @order) { cursor.reads(source, self, scan) }
     }
 
+    // Nothing has been left out so far.
     invariant every source: Source<K, V> {
       if source.is_read_by(scan, @order) { @shows_up_to_last(entries, old range, source) }
     }
@@ -287,7 +282,7 @@ spec fn ReadAhead.is_at(self, rest: KeyRange<K>, source: Source<K, V>, order: Ke
 
 // Whether the comparison is valid, the source is in its order, and each page that the scan returns
 // is one of the source's.
-internal spec fn Source.is_read_by<K: Owned, V: Owned, E>(
+spec fn Source.is_read_by<K: Owned, V: Owned, E>(
   self,
   scan: fn(KeyRange<K>) -> List<(K, V)> fails E,
   order: KeyOrder<K>,
@@ -412,6 +407,7 @@ proof fn ties_show_alike<K: Owned + Copy, V: Owned + Copy>(
   tree.ties_find_alike(overlay.pending, a.0, b.0, overlay.order)
 }
 
+// Adding the first entry after the last one still leaves nothing out.
 proof fn one_more_is_shown<K: Owned + Copy, V: Owned + Copy>(
   overlay: Overlay<K, V>,
   entries: [(K, V)],

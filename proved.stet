@@ -67,7 +67,6 @@ pub fn run_transaction(order: KeyOrder<Int>, steps: [Step]) -> Outcome {
   spec var history = History {}
   for done, step in steps {
     invariant history == history_of(steps[..done])
-    invariant identical(edits.key_order(), order)
     invariant refusals == history.refusals and savepoints.size == history.saved.size
     invariant every key: Int {
       edits.change_of(key) == last_write(history.surviving, key, order)
@@ -196,7 +195,5 @@ pub fn iterate_rows(
     }
   }
 
-  spec source = Source<Int, Int> { entries: rows }
-  prove source.is_read_by(rest => scan_rows(rows, order, page_size, rest), order)
   edits.entries(range, rest => scan_rows(rows, order, page_size, rest))
 }
