@@ -133,6 +133,17 @@ test "a rollback restores a key's spelling" {
   expect edits.commit() == [:put("kiwi", 1)]
 }
 
+test "a copy starts with the same savepoints open, and then goes its own way" {
+  var edits = new_overlay()
+  start = edits.savepoint()
+  edits.put("kiwi", 1)
+  var other = copy edits
+  other.rollback(start)
+  other.release(start)
+  expect other.commit() == []
+  expect edits.is_open(start) and edits.commit() == [:put("kiwi", 1)]
+}
+
 test "old values are only kept while a savepoint could need them" {
   var edits = new_overlay()
   for n in 0..100 { edits.put("kiwi", n) }
