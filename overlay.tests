@@ -77,6 +77,49 @@ test "a comparison that behaves as <= is caught at the first write" {
   }) fails tasks.StopReport { reason: :panic, .. }
 }
 
+const nan = 0.0 / 0.0
+
+fn readings() -> Overlay<F64, Int> {
+  var edits = Overlay<F64, Int>.new(ascending)
+  for n in 1..=3 { edits.put(F64(n), n) }
+  edits
+}
+
+test "float keys can be infinite, and the two zeros are one key" {
+  var edits = readings()
+  for key in [F64.infinity(), 0.0, -F64.infinity()] { edits.put(key, 9) }
+  edits.delete(-0.0)
+  keys = edits.entries(_ => []).map(entry => entry.0)
+  expect keys == [-F64.infinity(), 1.0, 2.0, 3.0, F64.infinity()]
+}
+
+type KeyUse = put | delete | get | start | end | stored
+
+test "a NaN isn't taken for another key, wherever it comes from" {
+  key_use = each(KeyUse.all)
+  sim.allow_panics(1)
+  expect tasks.isolated(() => {
+    var edits = readings()
+    match key_use {
+      :put => edits.put(nan, 9)
+      :delete => edits.delete(nan)
+      :get => _ = edits.get(nan, _ => none)
+      :start => _ = edits.entries(KeyRange { start: :including(nan) }, _ => [])
+      :end => _ = edits.entries(KeyRange { end: :excluding(nan) }, _ => [])
+      :stored => _ = Cursor<F64, Int>.new().next(edits, _ => [(nan, 9)])
+    }
+  }) fails tasks.StopReport { reason: :panic, .. }
+}
+
+test "a key with a NaN inside it is refused too" {
+  sim.allow_panics(1)
+  expect tasks.isolated(() => {
+    var edits = Overlay<(Int, F64), Int>.new(ascending)
+    edits.put((1, 0.5), 1)
+    edits.put((1, nan), 2)
+  }) fails tasks.StopReport { reason: :panic, .. }
+}
+
 test "a rollback undoes the writes since its savepoint, and can be repeated" {
   var edits = new_overlay()
   edits.put("apple", 10)
