@@ -158,6 +158,14 @@ pub fn new_ascending() -> Overlay<Int, Int> {
   Overlay.new(ascending)
 }
 
+// Floats are the only values that `<` doesn't always put in order. Even for those, `ascending`
+// never takes two different keys for one, which would let a write of one replace the other's.
+pub fn floats_tie(a: F64, b: F64) -> Bool {
+  claim result == (a == b)
+
+  not ascending(a, b) and not ascending(b, a)
+}
+
 // The claims about iteration assume a scan that follows the rules, so they'd say nothing if no real
 // one did. This scan of a sorted list does, whatever its page size.
 fn scan_rows(
