@@ -73,7 +73,16 @@ StaleSavepoint is Shown {
 }
 
 // The comparison for keys that are in the order of their own `<`.
-pub fn ascending<K: Ordered>(a: K, b: K) -> Bool { a < b }
+pub fn ascending<K: Ordered>(a: K, b: K) -> Bool {
+  if a < b { return true }
+
+  // A NaN is neither before nor after any key, so it would be taken for the first one that it met.
+  if not (b <= a) {
+    panic("an overlay's keys have to be in order, but one is or holds a NaN")
+  }
+
+  false
+}
 
 // `is_before` has to give the source's order, and behave as `<` does. Two keys are the same key if
 // neither is before the other.
