@@ -59,6 +59,37 @@ test "a cursor sees the writes and rollbacks ahead of it" {
   expect cursor.next(edits, scan_tens) == (20, 0)
 }
 
+// Returns all of a range's rows, as one page.
+fn scan_rows(rows: [(Int, Int)], range: KeyRange<Int>) -> List<(Int, Int)> {
+  rows.filter(row => match range.start {
+    :unbounded => true
+    :including(key) => row.0 >= key
+    :excluding(key) => row.0 > key
+  })
+}
+
+fn end_transaction(edit edits: Overlay<Int, Int>) {
+  if each(true, false) { _ = edits.commit() } else { edits.discard() }
+}
+
+test "a cursor that outlives a transaction doesn't bring back what that deleted or replaced" {
+  var edits = Overlay<Int, Int>.new(ascending), cursor = Cursor<Int, Int>.new()
+  edits.delete(2)
+  edits.put(3, 31)
+  expect cursor.next(edits, range => scan_rows([(1, 10), (2, 20), (3, 30)], range)) == (1, 10)
+  end_transaction(edit edits)
+  expect cursor.next(edits, range => scan_rows([(1, 10), (3, 31)], range)) == (3, 31)
+}
+
+test "a cursor that outlives a transaction sees what that added to a source which had run out" {
+  var edits = Overlay<Int, Int>.new(ascending), cursor = Cursor<Int, Int>.new()
+  edits.put(1, 10)
+  edits.put(2, 20)
+  expect cursor.next(edits, _ => []) == (1, 10)
+  end_transaction(edit edits)
+  expect cursor.next(edits, range => scan_rows([(1, 10), (2, 20)], range)) == (2, 20)
+}
+
 test "a scan's failure is passed on, and the cursor can carry on afterward" {
   edits = edited()
   var cursor = Cursor<Int, Int>.new(KeyRange { start: :including(0) })
