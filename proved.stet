@@ -205,3 +205,33 @@ pub fn iterate_rows(
 
   edits.entries(range, rest => scan_rows(rows, order, page_size, rest))
 }
+
+// Takes a step over any source, commits, and takes another over `rows`. It returns the first step's
+// key and the second's entry. Nothing that was read before the commit is shown after it, or hides a
+// row.
+pub fn step_across_commit(
+  take edits: Overlay<Int, Int>,
+  order: KeyOrder<Int>,
+  before: AnySource,
+  rows: [(Int, Int)],
+  page_size: Size,
+) -> (Int, (Int, Int)?)? {
+  proved require identical(edits.key_order(), order) and order.is_valid()
+  proved require is_rising(rows, order) and page_size > 0
+  claim if succeeds and result is some((last_key, some(entry))) {
+    rows.has(entry) and order.is_before(last_key, entry.0)
+  }
+
+  claim if succeeds and result is some((last_key, next)) {
+    every row in rows {
+      if order.is_before(last_key, row.0) {
+        next is some(entry) and not order.is_before(row.0, entry.0)
+      }
+    }
+  }
+
+  var cursor = Cursor<Int, Int>.new()
+  (last_key, _) = try cursor.next(edits, range => before.try_scan(range) else fail SourceDown {})
+  _ = edits.commit()
+  (last_key, cursor.next(edits, rest => scan_rows(rows, order, page_size, rest)))
+}

@@ -80,6 +80,7 @@ type Step =
   | rollback(u8)
   | release(u8)
   | commit
+  | apply_and_discard
   | discard
   | new_cursor(SmallBound, SmallBound)
   | advance_cursor
@@ -143,9 +144,12 @@ fn Trial.take_step(edit self, step: Step, value: Int) {
       applied = @source.after(@edits.commit())
       expect applied == @source.after(@writes)
       @source = applied
-      @cursor = Cursor.new(@unvisited)
       @writes.clear()
       @close_from(0)
+    }
+    :apply_and_discard => {
+      @source = @source.after(@edits.changes())
+      @take_step(:discard, value)
     }
     :discard => {
       @edits.discard()
@@ -206,6 +210,20 @@ test "an overlay agrees with the model through long transactions" {
   var trial = Trial.new(each(Sorting.all), [1, 2, 3, 6, 8, 11], paging)
   trial.run(List.filled_by(150, _ => random_step(edit rng)))
   trial.run([:commit])
+}
+
+// Nor do they often end a transaction while a cursor is partway through a page.
+test "a cursor agrees with the model when each of its steps has a transaction of its own" (
+  sorting: Sorting,
+  keys: List<SmallKey>,
+  paging: Paging,
+  batches: List<(SmallKey, SmallKey)>,
+) {
+  ending = each(Step.commit, :apply_and_discard, :discard)
+  var trial = Trial.new(sorting, keys, paging)
+  for (put, deleted) in batches {
+    trial.run([:put(put), :delete(deleted), :advance_cursor, ending])
+  }
 }
 
 fn random_step(edit rng: random.Rng) -> Step {
