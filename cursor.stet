@@ -6,12 +6,13 @@
 
 part of overlay
 
-// A position in a range of keys. It doesn't borrow the overlay, so that can be written to or rolled
-// back between one entry and the next. It does hold a page of the source, so make a new cursor once
-// a change set has been applied.
+// A position in a range of keys. It doesn't borrow the overlay, so that can be written to, rolled
+// back or committed between one entry and the next. It holds a page of the source, which it reads
+// again after a commit or a discard, so apply the change set before the next step.
 pub type Cursor<K: Owned + Copy, V: Owned + Copy> {
   rest: KeyRange<K>,  // The keys after the last one that was returned.
   ahead: ReadAhead<K, V> = ReadAhead {},
+  transaction: Int = 0,  // The overlay's, when `ahead` was read.
 }
 
 // The source's next entries, last first. If `is_complete`, the range has no others.
@@ -49,6 +50,8 @@ pub fn Cursor.next<K: Owned + Copy, V: Owned + Copy, E>(
     identical(@rest, old @rest)
   }
 
+  claim @transaction == overlay.transaction
+
   // Whatever source the scan reads, this is the first entry left in the range after a commit.
   claim every source: Source<K, V> {
     if (old self).reads(source, overlay, scan) and succeeds {
@@ -74,6 +77,11 @@ pub fn Cursor.next<K: Owned + Copy, V: Owned + Copy, E>(
   claim before ReadAhead<K, V>.merge_next(_, _, range) {
     identical(range.start, old @rest.start)
       or (range.start is :excluding(key) and not overlay.order.has_passed(key, old @rest.end))
+  }
+
+  if @transaction != overlay.transaction {
+    @ahead = ReadAhead {}
+    @transaction = overlay.transaction
   }
 
   // These only go back into the cursor along with an entry, since a later rollback may bring back
@@ -292,7 +300,8 @@ spec fn Source.is_read_by<K: Owned, V: Owned, E>(
   }
 }
 
-// Whether the comparison is valid, and the scan and the cursor's page both come from this source.
+// Whether the comparison is valid, and the scan reads this source. The cursor's page has to come
+// from it too, unless that's from an earlier transaction.
 spec fn Cursor.reads<K: Owned + Copy, V: Owned + Copy, E>(
   self,
   source: Source<K, V>,
@@ -300,7 +309,7 @@ spec fn Cursor.reads<K: Owned + Copy, V: Owned + Copy, E>(
   scan: fn(KeyRange<K>) -> List<(K, V)> fails E,
 ) -> Bool {
   overlay.has_valid_order()
-    and @ahead.is_at(@rest, source, overlay.order)
+    and (@transaction != overlay.transaction or @ahead.is_at(@rest, source, overlay.order))
     and every range: KeyRange<K> {
       if scan(range) returns page { source.has_page(page, range, overlay.order) }
     }

@@ -29,6 +29,7 @@ pub type Overlay<K: Owned + Copy, V: Owned + Copy> {
   undo_log: List<Undo<K, V>> = [],  // One item for each write since the oldest open savepoint.
   marks: List<Mark> = [],  // The open savepoints, oldest first.
   next_serial: Int = 0,  // This never starts over, since that would revive stale savepoints.
+  transaction: Int = 0,  // Counts commits and discards, after which the source may have changed.
 }
   claim if @order.is_valid() { @pending.is_sorted(@order) }
   claim @pending.is_balanced()
@@ -260,6 +261,7 @@ pub fn Overlay.release(edit self, savepoint: Savepoint<K, V>) fails StaleSavepoi
 // delete a key that the source lacks. The overlay is left as `discard` leaves it.
 pub fn Overlay.commit(edit self) -> List<Change<K, V>> {
   claim (old self).has_change_set(result) and @is_blank()
+  claim @transaction > old @transaction
 
   proof if @has_valid_order() { tree.list_matches(@pending, @order) }
   var change_set = List<Change<K, V>>()
@@ -281,11 +283,12 @@ pub fn Overlay.changes(self) -> List<Change<K, V>> {
 
 // Forgets every write, and makes every savepoint stale. The overlay can be used again.
 pub fn Overlay.discard(edit self) {
-  claim @is_blank()
+  claim @is_blank() and @transaction > old @transaction
 
   @pending = :empty
   @undo_log = []
   @marks = []
+  @transaction += 1
 }
 
 // The claims above are written in terms of these definitions, which are never compiled.

@@ -148,6 +148,17 @@ test "a cursor only reads the pages that it needs" {
   expect scans == 2
 }
 
+test "writes and savepoints don't make a cursor read its page again" {
+  var edits = edited(), cursor = Cursor<Int, Int>.new()
+  edits.discard()
+  expect cursor.next(edits, range => scan_tens(range, page_size: 5)) == (0, 0)
+  start = edits.savepoint()
+  edits.put(5, 1)
+  edits.rollback(start)
+  edits.release(start)
+  expect cursor.next(edits, scan_broken) == (10, 0)
+}
+
 // Returns the ranges that `entries` asks the source for.
 fn ranges_scanned(edits: Overlay<Int, Int>, range: KeyRange<Int>) -> List<KeyRange<Int>> {
   var asked = List<KeyRange<Int>>()
