@@ -269,9 +269,16 @@ spec fn Node.is_rearranged(self, before: Node<K, V>, order: KeyOrder<K>) -> Bool
   }
 }
 
+// How many nodes the longest path has, whatever heights are stored.
+pub spec fn Tree.depth(self) -> Int {
+  :node(node) = self else return 0
+  max(node.left.depth(), node.right.depth()) + 1
+}
+
 // Two more levels take twice the changes, so a path through n of them has O(log n) nodes.
 pub proof fn balanced_is_shallow<K: Owned, V: Owned>(tree: Tree<K, V>) {
   require tree.is_balanced()
+  claim tree.height() == tree.depth()
   claim tree.list().size + 1 >= 1 << (tree.height() / 2)
 
   if tree is :node(node) {
