@@ -50,6 +50,9 @@ pub type Overlay<K: Owned + Copy, V: Owned + Copy> {
 
   claim every pub method { identical(@order, (old self).order) }
 
+  // A cursor's page from an earlier transaction never looks current again.
+  claim every pub method { @transaction >= (old self).transaction }
+
   // A stale savepoint never opens again.
   claim every pub method { @keeps_stale(old self) }
 
