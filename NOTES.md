@@ -2,9 +2,7 @@
 
 ## Open questions
 - **Is a savepoint from another overlay "stale"?** It isn't detected, and can lose writes: if Monday's overlay is committed and Tuesday gets a new one, rolling back to Monday's first savepoint goes to Tuesday's first. The same goes for an overlay that's replaced by an older copy of itself, and a cursor that's moved to a new overlay keeps its old page. Telling them apart would take random numbers, so that code which may use no ports couldn't use the package, or an id from the caller. One overlay that's used again after a commit or a discard does refuse every earlier savepoint.
-- **Must the change set suit a source that keeps a key's first spelling?** It's assumed that a write replaces the spelling. Ignoring case, deleting "bob" and putting "Bob" becomes one put, so an SQL upsert leaves "bob" where the direct writes leave "Bob". The values agree. The cure is a kind of change that says "delete, then put", which every caller would have to handle.
-- **Should a cursor remember the deleted keys that it has passed?** It doesn't, since a rollback may bring them back. So a step that fails starts its run of deletions again, and never gets through if the source fails more often than that. A new cursor walks them all too, so taking the first entry and deleting it, n times, takes O(n²). The first could be cured by counting the overlay's writes, and the second only by having reads record what they found in the overlay.
-- **Does "net" mean that a write which leaves the source as it is gets dropped?** It's read as "the last surviving write of each key". Committing never reads the source, so the change set may delete a key that the source lacks, or put a value that it already has.
+- **Should a cursor remember the deleted keys that it has passed?** It doesn't, since a rollback may bring them back. So a step that fails starts its run of deletions again, and never gets through if the source fails more often than that. That could be cured by counting the overlay's writes.
 
 ## Rules that must always hold
 1. My source is never changed behind my back. Only I change it, by applying a change set.
@@ -16,7 +14,8 @@
 7. Memory grows with my writes, and not with the source or with how much of it I read.
 
 ## Other rules
-- Keys that tie under the comparison are one key. A write replaces its spelling as well as its value, so iteration and the change set show the last spelling that was written. They match the source's exactly if it does the same.
+- "Net" means each key's last surviving write. A commit never reads the source, so it may delete a key that the source lacks, or put a value that it already has.
+- Keys that tie under the comparison are one key. A write replaces its spelling as well as its value, so iteration and the change set show the last spelling that was written. There's no "delete, then put" change: ignoring case, deleting "bob" and putting "Bob" becomes one put.
 - A commit is allowed while savepoints are open, and keeps their writes.
 - A cursor that has returned none, or has failed, stays just after the last entry that it returned, and can be asked again.
 - A range whose start is after its end is empty. `scan` is still given it.
