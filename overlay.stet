@@ -25,6 +25,7 @@ pub type KeyRange<K: Owned> = order.KeyRange<K>
 // deeply savepoints nest.
 pub type Overlay<K: Owned + Copy, V: Owned + Copy> {
   order: KeyOrder<K>,
+  id: Int?,  // Overlays that were made without one all share none.
   pending: Tree<K, V> = :empty,
   undo_log: List<Undo<K, V>> = [],  // One item for each write since the oldest open savepoint.
   marks: List<Mark> = [],  // The open savepoints, oldest first.
@@ -48,7 +49,7 @@ pub type Overlay<K: Owned + Copy, V: Owned + Copy> {
     }
   }
 
-  claim every pub method { identical(@order, (old self).order) }
+  claim every pub method { identical(@order, (old self).order) and @id == (old self).id }
 
   // A cursor's page from an earlier transaction never looks current again.
   claim every pub method { @transaction >= (old self).transaction }
@@ -90,10 +91,13 @@ pub fn ascending<K: Ordered>(a: K, b: K) -> Bool {
 
 // `is_before` has to give the source's order, and behave as `<` does. Two keys are the same key if
 // neither is before the other.
-pub fn Overlay.new(take is_before: fn(K, K) -> Bool) -> Overlay<K, V> {
-  claim identical(result.order.is_before, old is_before) and result.is_blank()
+//
+// `id` tells this overlay from others. It lasts through commits and discards, and a copy has the
+// same one. Overlays that are made without an id share one, which differs from every number.
+pub fn Overlay.new(take is_before: fn(K, K) -> Bool, id: Int? = none) -> Overlay<K, V> {
+  claim identical(result.order.is_before, old is_before) and result.id == id and result.is_blank()
 
-  Overlay { order: KeyOrder { is_before } }
+  Overlay { order: KeyOrder { is_before }, id }
 }
 
 // Returns a key's value. `lookup` reads the source, and is only called if the key has no pending

@@ -187,6 +187,15 @@ test "a copy starts with the same savepoints open, and then goes its own way" {
   expect edits.is_open(start) and edits.commit() == [:put("kiwi", 1)]
 }
 
+test "an overlay keeps its id through commits and discards, and a copy has the same one" {
+  id = each(none, some(0), some(-1), some(Int.max_value()))
+  var edits = Overlay<Text, Int>.new(ascending, id)
+  _ = edits.commit()
+  edits.discard()
+  other = copy edits
+  expect edits.id == id and other.id == id and new_overlay().id is none
+}
+
 test "old values are only kept while a savepoint could need them" {
   var edits = new_overlay()
   for n in 0..100 { edits.put("kiwi", n) }
