@@ -167,6 +167,58 @@ test "a stale savepoint is refused, even once another has taken its place" {
   expect edits == before
 }
 
+fn overlay_with_id(id: Int?) -> Overlay<Int, Int> { Overlay.new(ascending, id) }
+
+fn expect_refusal(edit edits: Overlay<Int, Int>, savepoint: Savepoint<Int, Int>) {
+  before = edits
+  expect edits.rollback(savepoint) fails StaleSavepoint {}
+  expect edits.release(savepoint) fails StaleSavepoint {}
+  expect not edits.is_open(savepoint) and edits == before
+}
+
+test "yesterday's savepoint is refused by today's overlay" {
+  var monday = overlay_with_id(1), tuesday = overlay_with_id(2)
+  stale = monday.savepoint()
+  _ = monday.commit()
+  start = tuesday.savepoint()
+  tuesday.put(7, 70)
+  expect_refusal(edit tuesday, stale)
+  expect tuesday.is_open(start) and tuesday.changes() == [:put(7, 70)]
+}
+
+test "having no id differs from having any" {
+  var overlays = [some(0), some(-1), none].map(overlay_with_id)
+  var savepoints = List<Savepoint<Int, Int>>()
+  for edit edits in overlays {
+    savepoints.push(edits.savepoint())
+    edits.put(7, 70)
+  }
+
+  for own, edit edits in overlays {
+    for other, savepoint in savepoints {
+      if other != own { expect_refusal(edit edits, savepoint) }
+    }
+
+    expect edits.changes() == [:put(7, 70)]
+    edits.rollback(savepoints[own])
+    expect not edits.has_changes()
+  }
+}
+
+test "a copy accepts a savepoint that another overlay with the same history refuses" {
+  var edits = overlay_with_id(5), other = overlay_with_id(6)
+  _ = edits.commit()
+  start = edits.savepoint()
+  edits.put(1, 10)
+  var twin = copy edits
+  twin.rollback(start)
+  expect not twin.has_changes() and edits.changes() == [:put(1, 10)]
+
+  _ = other.commit()
+  _ = other.savepoint()
+  expect_refusal(edit other, start)
+}
+
 test "a rollback restores a key's spelling" {
   var edits = Overlay<Text, Int>.new(ignoring_case)
   edits.put("kiwi", 1)

@@ -90,6 +90,18 @@ test "a cursor that outlives a transaction sees what that added to a source whic
   expect cursor.next(edits, range => scan_rows([(1, 10), (2, 20)], range)) == (2, 20)
 }
 
+test "a cursor that moves to another overlay doesn't bring back what the first one's commit changed" {
+  var monday = Overlay<Int, Int>.new(ascending, id: 1), cursor = Cursor<Int, Int>.new()
+  expect cursor.next(monday, range => scan_rows([(1, 10), (2, 20), (3, 30)], range)) == (1, 10)
+  monday.delete(2)
+  monday.put(3, 33)
+  expect monday.commit() == [:delete(2), :put(3, 33)]
+
+  tuesday = Overlay<Int, Int>.new(ascending, id: 2)
+  expect cursor.next(tuesday, range => scan_rows([(1, 10), (3, 33)], range)) == (3, 33)
+  expect cursor.next(tuesday, range => scan_rows([(1, 10), (3, 33)], range)) is none
+}
+
 test "a scan's failure is passed on, and the cursor can carry on afterward" {
   edits = edited()
   var cursor = Cursor<Int, Int>.new(KeyRange { start: :including(0) })
