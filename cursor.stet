@@ -243,6 +243,8 @@ pub fn Overlay.entries<K: Owned + Copy, V: Owned + Copy, E>(
 // All that a source holds.
 internal spec data Source<K: Owned, V: Owned> { entries: List<(K, V)> }
 
+internal spec fn Cursor.unvisited(self) -> KeyRange<K> { @rest }
+
 spec fn holds<K: Owned, V: Owned>(entries: [(K, V)], entry: (K, V)) -> Bool {
   any each in entries { identical(each, entry) }
 }
@@ -335,7 +337,7 @@ spec fn Overlay.shows(self, entry: (K, V), source: Source<K, V>) -> Bool {
 }
 
 // Whether `found` is the first such entry in a range, or is none because there aren't any.
-spec fn Overlay.shows_first(
+internal spec fn Overlay.shows_first(
   self,
   found: (K, V)?,
   range: KeyRange<K>,

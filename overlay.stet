@@ -301,6 +301,7 @@ pub fn Overlay.discard(edit self) {
 // The claims above are written in terms of these definitions, which are never compiled.
 
 internal spec fn Overlay.key_order(self) -> KeyOrder<K> { @order }
+internal spec fn Overlay.given_id(self) -> Int? { @id }
 
 // How many old values are kept for rollbacks, now and when an open savepoint was made.
 internal spec fn Overlay.undo_count(self) -> Int { @undo_log.size }

@@ -235,3 +235,38 @@ pub fn step_across_commit(
   _ = edits.commit()
   (last_key, cursor.next(edits, rest => scan_rows(rows, order, page_size, rest)))
 }
+
+// Tries one overlay's savepoint on another that has a different id, whatever each has been through.
+// It returns whether `is_open`, `rollback` and `release` all refused it.
+pub fn refuses_savepoint_of(edit edits: Overlay<Int, Int>, edit other: Overlay<Int, Int>) -> Bool {
+  proved require edits.given_id() != other.given_id()
+  claim result and identical(edits, old edits)
+
+  savepoint = other.savepoint()
+  var refusals = if edits.is_open(savepoint) { 0 } else { 1 }
+  edits.rollback(savepoint) catch _ { refusals += 1 }
+  edits.release(savepoint) catch _ { refusals += 1 }
+  refusals == 3
+}
+
+// Has any cursor take a step with one overlay over any source, which may fail, and then one over
+// `rows` with an overlay that has a different id. That gives the first entry that's left to show.
+pub fn step_across_overlays(
+  edit cursor: Cursor<Int, Int>,
+  other: Overlay<Int, Int>,
+  before: AnySource,
+  edits: Overlay<Int, Int>,
+  order: KeyOrder<Int>,
+  rows: [(Int, Int)],
+  page_size: Size,
+) -> ProofOnly<Bool> {
+  proved require edits.given_id() != other.given_id()
+  proved require identical(edits.key_order(), order) and order.is_valid()
+  proved require is_rising(rows, order) and page_size > 0
+  claim succeeds and result
+
+  _ = next_from_any(edit cursor, other, before) catch _ { none }
+  spec rest = cursor.unvisited()
+  entry = cursor.next(edits, range => scan_rows(rows, order, page_size, range))
+  proof_only(edits.shows_first(entry, rest, Source<Int, Int> { entries: rows }))
+}

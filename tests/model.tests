@@ -82,6 +82,7 @@ type Step =
   | commit
   | apply_and_discard
   | discard
+  | new_overlay
   | new_cursor(SmallBound, SmallBound)
   | advance_cursor
 
@@ -93,11 +94,17 @@ data Trial {
   unvisited: KeyRange<Int> = KeyRange {},
   writes: List<Change<Int, Int>> = [],
   issued: List<Issued> = [],
+  overlay_count: Int = 1,
 }
 
 fn Trial.new(sorting: Sorting, keys: [SmallKey], paging: Paging) -> Trial {
   source = Store { sorting }.after(keys.map(key => :put(key, -1 - key)))
-  Trial { edits: Overlay.new(ranks_lower(_, _, sorting)), source, paging }
+  Trial { edits: numbered_overlay(0, sorting), source, paging }
+}
+
+// Each has a different id, and the second has none.
+fn numbered_overlay(number: Int, sorting: Sorting) -> Overlay<Int, Int> {
+  Overlay.new(ranks_lower(_, _, sorting), id: if number == 1 { none } else { -number })
 }
 
 fn Trial.run(edit self, steps: [Step]) {
@@ -153,6 +160,12 @@ fn Trial.take_step(edit self, step: Step, value: Int) {
     }
     :discard => {
       @edits.discard()
+      @writes.clear()
+      @close_from(0)
+    }
+    :new_overlay => {
+      @edits = numbered_overlay(@overlay_count, @source.sorting)
+      @overlay_count += 1
       @writes.clear()
       @close_from(0)
     }
@@ -223,6 +236,20 @@ test "a cursor agrees with the model when each of its steps has a transaction of
   var trial = Trial.new(sorting, keys, paging)
   for (put, deleted) in batches {
     trial.run([:put(put), :delete(deleted), :advance_cursor, ending])
+  }
+}
+
+// Overlays are easiest to mix up when they've been through the same steps.
+test "savepoints and a cursor agree with the model when each day has an overlay of its own" (
+  sorting: Sorting,
+  keys: List<SmallKey>,
+  paging: Paging,
+  days: List<(SmallKey, SmallKey)>,
+) {
+  var trial = Trial.new(sorting, keys, paging)
+  for (put, deleted) in days {
+    trial.run([:savepoint, :put(put), :delete(deleted), :rollback(1), :release(1)])
+    trial.run([:advance_cursor, :commit, :new_overlay])
   }
 }
 
