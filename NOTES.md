@@ -1,7 +1,6 @@
 # Notes
 
 ## Open questions
-- **Is a savepoint from another overlay "stale"?** It isn't detected, and can lose writes: if Monday's overlay is committed and Tuesday gets a new one, rolling back to Monday's first savepoint goes to Tuesday's first. The same goes for an overlay that's replaced by an older copy of itself, and a cursor that's moved to a new overlay keeps its old page. Telling them apart would take random numbers, so that code which may use no ports couldn't use the package, or an id from the caller. One overlay that's used again after a commit or a discard does refuse every earlier savepoint.
 - **Should a cursor remember the deleted keys that it has passed?** It doesn't, since a rollback may bring them back. So a step that fails starts its run of deletions again, and never gets through if the source fails more often than that. That could be cured by counting the overlay's writes.
 
 ## Rules that must always hold
@@ -10,7 +9,7 @@
 3. A read shows me what the source would hold after that commit.
 4. Iteration shows me exactly those entries, each once and in key order.
 5. Rolling back gives me exactly what I saw at the savepoint, and releasing one loses none of my writes.
-6. A stale savepoint is refused, and nothing changes.
+6. A stale savepoint is refused, and nothing changes. One from an overlay with another id is stale.
 7. Memory grows with my writes, and not with the source or with how much of it I read.
 
 ## Other rules

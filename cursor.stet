@@ -8,11 +8,14 @@ part of overlay
 
 // A position in a range of keys. It doesn't borrow the overlay, so that can be written to, rolled
 // back or committed between one entry and the next. It holds a page of the source, which it reads
-// again after a commit or a discard, so apply the change set before the next step.
+// again after a commit or a discard, or if it's given an overlay with another id. So apply the
+// change set before the next step.
 pub type Cursor<K: Owned + Copy, V: Owned + Copy> {
   rest: KeyRange<K>,  // The keys after the last one that was returned.
   ahead: ReadAhead<K, V> = ReadAhead {},
-  transaction: Int = 0,  // The overlay's, when `ahead` was read.
+  // The overlay's id and its count of transactions, at the last step.
+  overlay_id: Int? = none,
+  transaction: Int = 0,
 }
 
 // The source's next entries, last first. If `is_complete`, the range has no others.
@@ -50,7 +53,7 @@ pub fn Cursor.next<K: Owned + Copy, V: Owned + Copy, E>(
     identical(@rest, old @rest)
   }
 
-  claim @transaction == overlay.transaction
+  claim @overlay_id == overlay.id and @transaction == overlay.transaction
 
   // Whatever source the scan reads, this is the first entry left in the range after a commit.
   claim every source: Source<K, V> {
@@ -79,8 +82,9 @@ pub fn Cursor.next<K: Owned + Copy, V: Owned + Copy, E>(
       or (range.start is :excluding(key) and not overlay.order.has_passed(key, old @rest.end))
   }
 
-  if @transaction != overlay.transaction {
+  if not @is_in_transaction_of(overlay) {
     @ahead = ReadAhead {}
+    @overlay_id = overlay.id
     @transaction = overlay.transaction
   }
 
@@ -108,6 +112,11 @@ pub fn Cursor.next<K: Owned + Copy, V: Owned + Copy, E>(
       return (key, value)
     }
   }
+}
+
+// Whether the last step was in an overlay's current transaction, so the source is still the same.
+fn Cursor.is_in_transaction_of(self, overlay: Overlay<K, V>) -> Bool {
+  @overlay_id == overlay.id and @transaction == overlay.transaction
 }
 
 fn ReadAhead.of(take page: List<(K, V)>, start: Bound<K>, order: KeyOrder<K>) -> ReadAhead<K, V> {
@@ -303,7 +312,7 @@ spec fn Source.is_read_by<K: Owned, V: Owned, E>(
 }
 
 // Whether the comparison is valid, and the scan reads this source. The cursor's page has to come
-// from it too, unless that's from an earlier transaction.
+// from it too, unless that's from another transaction.
 spec fn Cursor.reads<K: Owned + Copy, V: Owned + Copy, E>(
   self,
   source: Source<K, V>,
@@ -311,7 +320,7 @@ spec fn Cursor.reads<K: Owned + Copy, V: Owned + Copy, E>(
   scan: fn(KeyRange<K>) -> List<(K, V)> fails E,
 ) -> Bool {
   overlay.has_valid_order()
-    and (@transaction != overlay.transaction or @ahead.is_at(@rest, source, overlay.order))
+    and (not @is_in_transaction_of(overlay) or @ahead.is_at(@rest, source, overlay.order))
     and every range: KeyRange<K> {
       if scan(range) returns page { source.has_page(page, range, overlay.order) }
     }

@@ -65,12 +65,12 @@ type Undo<K: Owned, V: Owned> { key: K, previous: Change<K, V>? }
 
 type Mark { serial: Int, log_size: Size }
 
-// A point that an overlay can roll back to. Its type keeps it from being used with an overlay of
-// other types, but nothing ties it to one overlay, so use it only with the one that it came from.
-pub type Savepoint<K, V> { depth: Size, serial: Int }
+// A point that an overlay can roll back to. An overlay with another id refuses it, but one with the
+// same id can't tell it from its own.
+pub type Savepoint<K, V> { overlay_id: Int?, depth: Size, serial: Int }
 
-// The savepoint was released, an earlier one was rolled back to or released, or the overlay was
-// committed or discarded.
+// The savepoint was released, an earlier one was rolled back to or released, the overlay was
+// committed or discarded, or the savepoint is from an overlay with another id.
 pub data StaleSavepoint {}
 
 StaleSavepoint is Shown {
@@ -194,7 +194,7 @@ pub fn Overlay.savepoint(edit self) -> Savepoint<K, V> {
       and identical(@saved_change_of(result, key), @change_of(key))
   }
 
-  savepoint = Savepoint<K, V> { depth: @marks.size, serial: @next_serial }
+  savepoint = Savepoint<K, V> { overlay_id: @id, depth: @marks.size, serial: @next_serial }
   @marks.push(Mark { serial: @next_serial, log_size: @undo_log.size })
   @next_serial += 1
   savepoint
@@ -202,7 +202,9 @@ pub fn Overlay.savepoint(edit self) -> Savepoint<K, V> {
 
 // Whether `rollback` and `release` would accept a savepoint.
 pub fn Overlay.is_open(self, savepoint: Savepoint<K, V>) -> Bool {
-  @marks.get(savepoint.depth) is some(mark) and mark.serial == savepoint.serial
+  savepoint.overlay_id == @id
+    and @marks.get(savepoint.depth) is some(mark)
+    and mark.serial == savepoint.serial
 }
 
 // Undoes every write since a savepoint. As in SQL, that savepoint stays open, and later ones become
@@ -336,9 +338,9 @@ spec fn undone<K: Owned, V: Owned>(
   undone(log[..log.size - 1], size, key, earlier, order)
 }
 
-// Whether a savepoint's turn to be opened has come, and it's not open now.
+// Whether a savepoint isn't open now, and is another overlay's or has had its turn to be opened.
 pub spec fn Overlay.is_stale(self, savepoint: Savepoint<K, V>) -> Bool {
-  savepoint.serial < @next_serial and not @is_open(savepoint)
+  (savepoint.overlay_id != @id or savepoint.serial < @next_serial) and not @is_open(savepoint)
 }
 
 // Of two open savepoints, whether this one was opened first.
