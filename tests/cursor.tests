@@ -1,4 +1,4 @@
-import overlay { Bound, Cursor, KeyRange, Overlay, ScanOutOfOrder, ascending }
+import overlay { Bound, Cursor, KeyRange, Overlay, Savepoint, ScanOutOfOrder, ascending }
 
 type SourceDown {}
 
@@ -108,6 +108,103 @@ test "a scan's failure is passed on, and the cursor can carry on afterward" {
   expect cursor.next(edits, scan_tens) == (0, 0)
   expect cursor.next(edits, scan_broken) fails SourceDown {}
   expect cursor.next(edits, scan_tens) == (20, 2)
+}
+
+// A source that counts its scans, and fails those whose numbers from 1 are in `failing`.
+data Flaky { rows: List<(Int, Int)>, page_size: Size, failing: List<Int>, scans: Int = 0 }
+
+fn Flaky.scan(edit self, range: KeyRange<Int>) -> List<(Int, Int)> {
+  @scans += 1
+  if @failing.has(@scans) { fail SourceDown {} }
+  copy scan_rows(@rows, range).first_items(@page_size)
+}
+
+test "asking again gets past a long run of deletions" {
+  rows = List.filled_by(20_005, key => (key, 1))
+  var source = Flaky { rows, page_size: 100, failing: [100, 200, 300] }
+  var edits = Overlay<Int, Int>.new(ascending), cursor = Cursor<Int, Int>.new()
+  for key in 0..20_000 { edits.delete(key) }
+  for _ in 0..2 {
+    expect cursor.next(edits, range => source.scan(range)) fails SourceDown {}
+  }
+
+  expect cursor.next(edits, range => source.scan(range)) == (20_000, 1)
+  expect source.scans == 203
+}
+
+data Walk {
+  source: Flaky,
+  edits: Overlay<Int, Int>,
+  start: Savepoint<Int, Int>,
+  cursor: Cursor<Int, Int> = Cursor.new(),
+}
+
+fn Walk.next(edit self) -> (Int, Int)? { @cursor.next(@edits, range => @source.scan(range)) }
+
+// The source has the keys 1 to 6. 1 is deleted before `start`, and 2, 3 and 4 after it. The
+// cursor's first step has got past those, and failed on its third scan.
+fn failed_walk() -> Walk {
+  rows = [1, 2, 3, 4, 5, 6].map(key => (key, 10 * key))
+  var edits = Overlay<Int, Int>.new(ascending, id: 1)
+  edits.delete(1)
+  start = edits.savepoint()
+  for key in 2..=4 { edits.delete(key) }
+  var walk = Walk { source: Flaky { rows, page_size: 2, failing: [3] }, edits, start }
+  expect walk.next() fails SourceDown {}
+  walk
+}
+
+test "a step goes on from the scan that failed" {
+  var walk = failed_walk()
+  expect walk.next() == (5, 50) and walk.source.scans == 4
+}
+
+test "a step goes on from a page that was refused" {
+  var walk = failed_walk()
+  expect walk.cursor.next(walk.edits, _ => [(6, 60), (5, 50)]) fails ScanOutOfOrder {}
+  expect walk.next() == (5, 50) and walk.source.scans == 4
+}
+
+test "opening, releasing or refusing a savepoint doesn't make a failed step start again" {
+  var walk = failed_walk()
+  inner = walk.edits.savepoint()
+  walk.edits.release(walk.start)
+  expect walk.edits.rollback(inner) fails overlay.StaleSavepoint {}
+  expect walk.next() == (5, 50) and walk.source.scans == 4
+}
+
+test "a rollback brings back the keys that a failed step had passed" {
+  var walk = failed_walk()
+  walk.edits.rollback(walk.start)
+  expect walk.next() == (2, 20)
+}
+
+test "a put among or before the keys that a failed step had passed is seen" {
+  var walk = failed_walk()
+  (key, value) = each((3, 33), (0, 7))
+  walk.edits.put(key, value)
+  expect walk.next() == (key, value)
+}
+
+test "a discard brings back the keys that a failed step had passed" {
+  var walk = failed_walk()
+  walk.edits.discard()
+  expect walk.next() == (1, 10)
+}
+
+test "a failed step can be tried again after a commit" {
+  var walk = failed_walk()
+  for change in walk.edits.commit() { walk.source.rows.retain(row => row.0 != change.key()) }
+  expect walk.next() == (5, 50)
+}
+
+test "another overlay that has had as many writes shows the keys that a failed step had passed" {
+  var walk = failed_walk()
+  walk.edits = Overlay.new(ascending, id: 2)
+  walk.edits.delete(1)
+  _ = walk.edits.savepoint()
+  for key in [2, 4, 5] { walk.edits.delete(key) }
+  expect walk.next() == (3, 30)
 }
 
 test "a scan that breaks the order is refused" {
