@@ -1,7 +1,9 @@
 // Compares an overlay with a model of SPEC.md's words: a list of the surviving writes, which are
 // made directly on a copy of the source whenever an answer is needed.
 
-import overlay { Bound, Change, Cursor, KeyRange, Overlay, Savepoint, StaleSavepoint }
+import overlay {
+  Bound, Change, Cursor, KeyRange, Overlay, Savepoint, ScanOutOfOrder, StaleSavepoint,
+}
 import random
 
 const key_count = 12
@@ -72,6 +74,11 @@ fn SmallBound.bound(self) -> Bound<Int> {
   if @is_included { :including(key) } else { :excluding(key) }
 }
 
+// A scan that gives some pages, and then fails or gives one that's out of order.
+type PageCount = Int where 0 <= it <= 2
+data Fault { good_pages: PageCount, is_out_of_order: Bool }
+data SourceDown {}
+
 // A rollback or a release says how many savepoints to count back from the newest.
 type Step =
   | put(SmallKey)
@@ -85,6 +92,7 @@ type Step =
   | new_overlay
   | new_cursor(SmallBound, SmallBound)
   | advance_cursor
+  | advance_with(Fault)
 
 data Trial {
   edits: Overlay<Int, Int>,
@@ -95,6 +103,9 @@ data Trial {
   writes: List<Change<Int, Int>> = [],
   issued: List<Issued> = [],
   overlay_count: Int = 1,
+  // If the cursor's last step failed and nothing has changed since, what its tries have asked for.
+  given: List<KeyRange<Int>> = [],
+  failed: KeyRange<Int>? = none,
 }
 
 fn Trial.new(sorting: Sorting, keys: [SmallKey], paging: Paging) -> Trial {
@@ -115,6 +126,7 @@ fn Trial.run(edit self, steps: [Step]) {
 }
 
 fn Trial.take_step(edit self, step: Step, value: Int) {
+  if @may_restart_cursor(step) { @forget_tries() }
   match step {
     :put(key) => {
       @edits.put(key, value)
@@ -173,12 +185,50 @@ fn Trial.take_step(edit self, step: Step, value: Int) {
       @unvisited = KeyRange { start: start.bound(), end: end.bound() }
       @cursor = Cursor.new(@unvisited)
     }
-    :advance_cursor => {
-      entry = @cursor.next(@edits, range => @source.scan(range, @paging))
-      expect entry == @source.after(@writes).rows_in(@unvisited).first()
-      if entry is some((key, _)) { @unvisited.start = :excluding(key) }
-    }
+    :advance_cursor => @advance(none)
+    :advance_with(fault) => @advance(fault)
   }
+}
+
+fn Trial.advance(edit self, fault: Fault?) {
+  var asked = List<KeyRange<Int>>()
+  entry = @cursor.next(@edits, range => {
+    // It goes on from the scan that failed, and asks for no page that it has been given.
+    if asked.is_empty() and @failed is some(failed) { expect range == failed }
+    expect not @given.has(range)
+    asked.push(range)
+    if fault is some(due) and asked.size > due.good_pages {
+      if due.is_out_of_order { return [(0, 0), (0, 0)] }
+      fail SourceDown {}
+    }
+
+    @given.push(range)
+    @source.scan(range, @paging)
+  }) catch e {
+    expect fault is some(due)
+      and asked.size == due.good_pages + 1
+      and due.is_out_of_order == (e is ScanOutOfOrder(_))
+    @failed = asked.last()
+    return
+  }
+
+  expect fault is not some(due) or asked.size <= due.good_pages
+  expect entry == @source.after(@writes).rows_in(@unvisited).first()
+  if entry is some((key, _)) { @unvisited.start = :excluding(key) }
+  @forget_tries()
+}
+
+fn Trial.may_restart_cursor(self, step: Step) -> Bool {
+  match step {
+    :savepoint | :release(_) | :advance_cursor | :advance_with(_) => false
+    :rollback(back) => @counting_back(back) is some(at) and @issued[at].is_open
+    else => true
+  }
+}
+
+fn Trial.forget_tries(edit self) {
+  @given.clear()
+  @failed = none
 }
 
 fn Trial.counting_back(self, back: u8) -> Int? {
@@ -251,6 +301,25 @@ test "savepoints and a cursor agree with the model when each day has an overlay 
     trial.run([:savepoint, :put(put), :delete(deleted), :rollback(1), :release(1)])
     trial.run([:advance_cursor, :commit, :new_overlay])
   }
+}
+
+// Nor do they often fail a step in a run of deletions. Here any step may come between two tries.
+test "a cursor agrees with the model when its scans fail among deletions" (
+  sorting: Sorting,
+  paging: Paging,
+  kept: List<SmallKey>,
+  tries: List<(Fault, Step?)>,
+) {
+  keys = List<SmallKey>.filled_by(key_count, key => key)
+  var trial = Trial.new(sorting, keys, paging)
+  trial.run([:savepoint])
+  trial.run(keys.filter(key => not kept.first_items(3).has(key)).map(key => :delete(key)))
+  for (fault, between) in tries {
+    trial.run([:advance_with(fault)])
+    if between is some(step) { trial.run([step]) }
+  }
+
+  trial.run([:advance_cursor])
 }
 
 fn random_step(edit rng: random.Rng) -> Step {
