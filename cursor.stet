@@ -13,13 +13,19 @@ part of overlay
 pub type Cursor<K: Owned + Copy, V: Owned + Copy> {
   rest: KeyRange<K>,  // The keys after the last one that was returned.
   ahead: ReadAhead<K, V> = ReadAhead {},
+  retry: Retry<K>? = none,  // This is none unless the last step failed.
   // The overlay's id and its count of transactions, at the last step.
   overlay_id: Int? = none,
   transaction: Int = 0,
 }
+  claim if @retry is not none { @ahead.entries.is_empty() and not @ahead.is_complete }
 
 // The source's next entries, last first. If `is_complete`, the range has no others.
 type ReadAhead<K: Owned, V: Owned> { entries: List<(K, V)> = [], is_complete: Bool = false }
+
+// Where a scan that failed was to start. At that revision of the overlay, any keys between the
+// cursor and there were deleted.
+type Retry<K: Owned> { start: Bound<K>, revision: Int }
 
 // A scan returned a key that was before its range, or that wasn't after the key before it. Carrying
 // on could show deleted entries, or repeat one page forever.
@@ -41,7 +47,8 @@ pub fn Cursor.new(take range: KeyRange<K> = KeyRange {}) -> Cursor<K, V> {
 }
 
 // Returns the next entry that the overlay shows now, or none if the range has no more. A call that
-// fails doesn't move the cursor, so it can be tried again.
+// fails doesn't move the cursor, so it can be tried again. That goes on from the scan that failed,
+// unless the overlay has changed since.
 pub fn Cursor.next<K: Owned + Copy, V: Owned + Copy, E>(
   edit self,
   overlay: Overlay<K, V>,
@@ -78,12 +85,16 @@ pub fn Cursor.next<K: Owned + Copy, V: Owned + Copy, E>(
 
   // It stops at the first key past the range's end, even if that one is deleted.
   claim before ReadAhead<K, V>.merge_next(_, _, range) {
-    identical(range.start, old @rest.start)
-      or (range.start is :excluding(key) and not overlay.order.has_passed(key, old @rest.end))
+    (old self).may_look_from(range.start, overlay.order)
   }
+
+  // So does a step that goes on after this one has failed.
+  claim if @retry is some(retry) { (old self).may_look_from(retry.start, overlay.order) }
+  claim (@retry is not none) == fails
 
   if not @is_in_transaction_of(overlay) {
     @ahead = ReadAhead {}
+    @retry = none
     @overlay_id = overlay.id
     @transaction = overlay.transaction
   }
@@ -91,6 +102,10 @@ pub fn Cursor.next<K: Owned + Copy, V: Owned + Copy, E>(
   // These only go back into the cursor along with an entry, since a later rollback may bring back
   // the deleted keys that they skip.
   var rest = copy @rest, ahead = replace(edit @ahead, ReadAhead {})
+  if @retry.take() is some(retry) and retry.revision == overlay.revision {
+    rest.start = retry.start
+  }
+
   loop {
     invariant every source: Source<K, V> {
       if (old self).reads(source, overlay, scan) {
@@ -100,7 +115,9 @@ pub fn Cursor.next<K: Owned + Copy, V: Owned + Copy, E>(
     }
 
     if ahead.entries.is_empty() and not ahead.is_complete {
+      @retry = Retry { start: rest.start, revision: overlay.revision }
       ahead = ReadAhead.of(scan(rest), rest.start, overlay.order)
+      @retry = none
     }
 
     next = try ahead.merge_next(overlay, rest)
@@ -311,8 +328,23 @@ spec fn Source.is_read_by<K: Owned, V: Owned, E>(
   }
 }
 
-// Whether the comparison is valid, and the scan reads this source. The cursor's page has to come
-// from it too, unless that's from another transaction.
+// Whether a start is the cursor's, its failed scan's, or just after a key that isn't past its end.
+spec fn Cursor.may_look_from(self, start: Bound<K>, order: KeyOrder<K>) -> Bool {
+  identical(start, @rest.start)
+    or (@retry is some(retry) and identical(start, retry.start))
+    or (start is :excluding(key) and not order.has_passed(key, @rest.end))
+}
+
+// Whether the cursor's page is the source's, and going on from a failed scan would miss nothing.
+spec fn Cursor.is_in_step(self, source: Source<K, V>, overlay: Overlay<K, V>) -> Bool {
+  @ahead.is_at(@rest, source, overlay.order)
+    and (@retry is not some(retry)
+      or retry.revision < overlay.revision
+      or (retry.revision == overlay.revision and overlay.skips_nothing(@rest, retry.start, source)))
+}
+
+// Whether the comparison is valid, and the scan reads this source. What the cursor has learned has
+// to come from it too, unless that's from another transaction.
 spec fn Cursor.reads<K: Owned + Copy, V: Owned + Copy, E>(
   self,
   source: Source<K, V>,
@@ -320,7 +352,7 @@ spec fn Cursor.reads<K: Owned + Copy, V: Owned + Copy, E>(
   scan: fn(KeyRange<K>) -> List<(K, V)> fails E,
 ) -> Bool {
   overlay.has_valid_order()
-    and (not @is_in_transaction_of(overlay) or @ahead.is_at(@rest, source, overlay.order))
+    and (not @is_in_transaction_of(overlay) or @is_in_step(source, overlay))
     and every range: KeyRange<K> {
       if scan(range) returns page { source.has_page(page, range, overlay.order) }
     }

@@ -31,6 +31,7 @@ pub type Overlay<K: Owned + Copy, V: Owned + Copy> {
   marks: List<Mark> = [],  // The open savepoints, oldest first.
   next_serial: Int = 0,  // This never starts over, since that would revive stale savepoints.
   transaction: Int = 0,  // Counts commits and discards, after which the source may have changed.
+  revision: Int = 0,  // Counts the calls that may have changed `pending`.
 }
   claim if @order.is_valid() { @pending.is_sorted(@order) }
   claim @pending.is_balanced()
@@ -53,6 +54,12 @@ pub type Overlay<K: Owned + Copy, V: Owned + Copy> {
 
   // A cursor's page from an earlier transaction never looks current again.
   claim every pub method { @transaction >= (old self).transaction }
+
+  // The deletions that a cursor has passed are still there, unless the revision is a later one.
+  claim every pub method {
+    @revision > (old self).revision
+      or (@revision == (old self).revision and identical(@pending, (old self).pending))
+  }
 
   // A stale savepoint never opens again.
   claim every pub method { @keeps_stale(old self) }
@@ -160,6 +167,7 @@ fn Overlay.write(edit self, take change: Change<K, V>) {
     panic("an overlay's comparison has to behave as < does, but it put a key before itself")
   }
 
+  @revision += 1
   if @marks.is_empty() {
     _ = @pending.put(change, @order)
   } else {
@@ -227,6 +235,7 @@ pub fn Overlay.rollback(edit self, savepoint: Savepoint<K, V>) fails StaleSavepo
   }
 
   if not @is_open(savepoint) { fail StaleSavepoint {} }
+  @revision += 1
   @marks.truncate(savepoint.depth + 1)
   log_size = @marks[savepoint.depth].log_size
   while @undo_log.size > log_size and @undo_log.pop() is some(undo) {
@@ -298,6 +307,7 @@ pub fn Overlay.discard(edit self) {
   @undo_log = []
   @marks = []
   @transaction += 1
+  @revision += 1
 }
 
 // The claims above are written in terms of these definitions, which are never compiled.
