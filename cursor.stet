@@ -336,7 +336,7 @@ spec fn Cursor.may_look_from(self, start: Bound<K>, order: KeyOrder<K>) -> Bool 
 }
 
 // Whether the cursor's page is the source's, and going on from a failed scan would miss nothing.
-spec fn Cursor.is_in_step(self, source: Source<K, V>, overlay: Overlay<K, V>) -> Bool {
+internal spec fn Cursor.is_in_step(self, source: Source<K, V>, overlay: Overlay<K, V>) -> Bool {
   @ahead.is_at(@rest, source, overlay.order)
     and (@retry is not some(retry)
       or retry.revision < overlay.revision

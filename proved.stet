@@ -270,3 +270,54 @@ pub fn step_across_overlays(
   entry = cursor.next(edits, range => scan_rows(rows, order, page_size, range))
   proof_only(edits.shows_first(entry, rest, Source<Int, Int> { entries: rows }))
 }
+
+// A cursor's step is given a scan that fails for any ranges. A rollback or a release names any
+// savepoint at all.
+pub type Turn =
+  | advance(fn(KeyRange<Int>) -> Bool)
+  | put(Int, Int)
+  | delete(Int)
+  | savepoint
+  | rollback(Savepoint<Int, Int>)
+  | release(Savepoint<Int, Int>)
+  | discard
+
+// Takes any turns over `rows`, and then a step whose scan works. That gives the first entry that
+// the overlay now shows in the rest of the range, whatever failed or changed before it.
+pub fn step_after_turns(
+  edit edits: Overlay<Int, Int>,
+  order: KeyOrder<Int>,
+  rows: [(Int, Int)],
+  page_size: Size,
+  range: KeyRange<Int>,
+  turns: [Turn],
+) -> ProofOnly<Bool> {
+  proved require identical(edits.key_order(), order) and order.is_valid()
+  proved require is_rising(rows, order) and page_size > 0
+  claim succeeds and result
+
+  spec source = Source<Int, Int> { entries: rows }
+  var cursor = Cursor<Int, Int>.new(range)
+  for turn in turns {
+    invariant identical(edits.key_order(), order) and cursor.is_in_step(source, edits)
+
+    match turn {
+      :advance(is_down) => _ = cursor.next(edits, rest => {
+        if is_down(rest) { fail SourceDown {} }
+        scan_rows(rows, order, page_size, rest)
+      }) catch _ {
+        none
+      }
+      :put(key, value) => edits.put(key, value)
+      :delete(key) => edits.delete(key)
+      :savepoint => _ = edits.savepoint()
+      :rollback(savepoint) => edits.rollback(savepoint) catch _ {}
+      :release(savepoint) => edits.release(savepoint) catch _ {}
+      :discard => edits.discard()
+    }
+  }
+
+  spec unvisited = cursor.unvisited()
+  entry = cursor.next(edits, rest => scan_rows(rows, order, page_size, rest))
+  proof_only(edits.shows_first(entry, unvisited, source))
+}
