@@ -9,6 +9,7 @@ const source_size = 10_000_000
 const page_size = 256
 
 data WrongAnswer { part: Text }
+data SourceDown {}
 
 // The source has the even keys from 0 up, each with the value 1.
 fn lookup(key: Int) -> Int? {
@@ -69,4 +70,23 @@ fn main() {
   })
 
   run_part("commit", () => edits.commit().size == write_count)
+
+  for n in 0..write_count { edits.delete(2 * n) }
+  run_part("a run of deletions, with every other scan failing", () => {
+    page_count = write_count / page_size + 1
+    var cursor = Cursor<Int, Int>.new(), scans = 0
+    for _ in 0..page_count {
+      entry = cursor.next(edits, range => {
+        scans += 1
+        if scans % 2 == 0 { fail SourceDown {} }
+        scan(range)
+      }) catch SourceDown(_) {
+        continue
+      }
+
+      return entry == (2 * write_count, 1) and scans == 2 * page_count - 1
+    }
+
+    false
+  })
 }

@@ -94,3 +94,27 @@ test "a cursor keeps none of the deleted entries that it skips" {
 
   expect first == rounds - 1
 }
+
+data SourceDown {}
+
+test "nor does it keep them from one failed step to the next" {
+  first = tasks.isolated(limits, () => {
+    var edits = Overlay<Int, Text>.new(ascending), cursor = Cursor<Int, Text>.new(), scans = 0
+    for key in 0..rounds - 1 { edits.delete(key) }
+    for _ in 0..rounds {
+      entry = cursor.next(edits, range => {
+        scans += 1
+        if scans % 2 == 0 { fail SourceDown {} }
+        scan(range)
+      }) catch SourceDown(_) {
+        continue
+      }
+
+      return entry?.0
+    }
+
+    none
+  })
+
+  expect first == rounds - 1
+}
