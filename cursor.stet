@@ -100,11 +100,9 @@ pub fn Cursor.next<K: Owned + Copy, V: Owned + Copy, E>(
   }
 
   // These only go back into the cursor along with an entry, since a later rollback may bring back
-  // the deleted keys that they skip.
+  // the deleted keys that they skip. A retry skips them too, so it's only good for its revision.
   var rest = copy @rest, ahead = replace(edit @ahead, ReadAhead {})
-  if @retry.take() is some(retry) and retry.revision == overlay.revision {
-    rest.start = retry.start
-  }
+  if @retry is some(retry) and retry.revision == overlay.revision { rest.start = retry.start }
 
   loop {
     invariant every source: Source<K, V> {
