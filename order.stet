@@ -63,3 +63,46 @@ pub fn KeyOrder.has_passed(self, key: K, end: Bound<K>) -> Bool {
 pub spec fn KeyOrder.is_within(self, key: K, range: KeyRange<K>) -> Bool {
   @has_reached(key, range.start) and not @has_passed(key, range.end)
 }
+
+// A place between keys, where a range can begin or end. Only the comparison orders these, so the
+// cut above 4 is lower than the one below 5, though no whole number is between them.
+pub type Cut<K: Owned> = bottom | below(read K) | above(read K) | top
+
+internal fn Bound.as_start(self) -> Cut<K> {
+  match self {
+    :unbounded => :bottom
+    :including(key) => :below(key)
+    :excluding(key) => :above(key)
+  }
+}
+
+internal fn Bound.as_end(self) -> Cut<K> {
+  match self {
+    :unbounded => :top
+    :including(key) => :above(key)
+    :excluding(key) => :below(key)
+  }
+}
+
+pub fn KeyOrder.is_lower(self, a: Cut<K>, b: Cut<K>) -> Bool {
+  match (a, b) {
+    (:top, _) | (_, :bottom) => false
+    (:bottom, _) | (_, :top) => true
+    (:below(first), :above(second)) => not @is_before(second, first)
+    (:below(first) | :above(first), :below(second) | :above(second)) => @is_before(first, second)
+  }
+}
+
+pub fn KeyOrder.is_empty(self, range: KeyRange<K>) -> Bool {
+  // Its start is after its end, or its ends are the same key and either is excluded.
+  claim if @is_valid() {
+    result == match (range.start, range.end) {
+      (:unbounded, _) | (_, :unbounded) => false
+      (:including(first) | :excluding(first), :including(last) | :excluding(last)) => @is_before(
+        last, first,
+      ) or (@is_same(first, last) and (range.start is :excluding(_) or range.end is :excluding(_)))
+    }
+  }
+
+  not @is_lower(range.start.as_start(), range.end.as_end())
+}
