@@ -1,20 +1,58 @@
-// One write: what an overlay holds for a key, and what a change set is made of.
+// One write: what an overlay holds, and what a change set is made of.
 
-import ./order { KeyOrder }
+import ./order { Bound, Cut, KeyOrder }
 
+// There's no `key` method, since a caller would take a range for one key.
 pub type Change<K: Owned, V: Owned> = put(K, V) | delete(K)
 
-pub fn Change.key(self) -> read K {
-  match self {
-    :put(key, _) | :delete(key) => key
-  }
-}
-
-// Returns the value that the key has after this change, or none if it's deleted.
+// Returns the value that a key has after this change, or none if it's deleted.
 pub fn Change.value(self) -> read V? {
   match self {
     :put(_, value) => some(value)
     :delete(_) => none
+  }
+}
+
+// A change covers the keys between its low cut and its high one.
+internal fn Change.low(self) -> Cut<K> {
+  match self {
+    :put(key, _) | :delete(key) => :below(key)
+  }
+}
+
+internal fn Change.high(self) -> Cut<K> {
+  match self {
+    :put(key, _) | :delete(key) => :above(key)
+  }
+}
+
+// Returns the low cut as a bound, which can be stored.
+internal fn Change.start<K: Owned + Copy, V: Owned>(self) -> Bound<K> {
+  match self {
+    :put(key, _) | :delete(key) => :including(key)
+  }
+}
+
+// Whether this can come before another change in a change set.
+internal fn Change.precedes(self, other: Change<K, V>, order: KeyOrder<K>) -> Bool {
+  not order.is_lower(other.low(), @high())
+}
+
+// The claims are written in terms of these definitions, which are never compiled.
+
+// Whether two changes can't both be in a change set.
+internal spec fn Change.clashes_with(self, other: Change<K, V>, order: KeyOrder<K>) -> Bool {
+  not @precedes(other, order) and not other.precedes(self, order)
+}
+
+// Whether this covers what comes just after a cut.
+internal spec fn Change.holds(self, cut: Cut<K>, order: KeyOrder<K>) -> Bool {
+  not order.is_lower(cut, @low()) and order.is_lower(cut, @high())
+}
+
+internal spec fn Change.covers(self, key: K, order: KeyOrder<K>) -> Bool {
+  match self {
+    :put(own, _) | :delete(own) => order.is_same(key, own)
   }
 }
 
@@ -25,21 +63,15 @@ pub spec fn last_write<K: Owned, V: Owned>(
   order: KeyOrder<K>,
 ) -> Change<K, V>? {
   last = writes.last() else return none
-  if order.is_same(key, last.key()) {
-    last
-  } else {
-    last_write(writes[..writes.size - 1], key, order)
-  }
+  if last.covers(key, order) { last } else { last_write(writes[..writes.size - 1], key, order) }
 }
 
-// Whether the keys only rise, so that none is there twice.
+// Whether the changes only rise, so that no key is there twice.
 pub spec fn is_in_key_order<K: Owned, V: Owned>(
   changes: [Change<K, V>],
   order: KeyOrder<K>,
 ) -> Bool {
   every later in 0..changes.size {
-    every earlier in 0..later {
-      order.is_before(changes[earlier].key(), changes[later].key())
-    }
+    every earlier in 0..later { changes[earlier].precedes(changes[later], order) }
   }
 }

@@ -119,8 +119,9 @@ pub fn Cursor.next<K: Owned + Copy, V: Owned + Copy, E>(
     }
 
     next = try ahead.merge_next(overlay, rest)
-    if overlay.order.has_passed(next.key(), rest.end) { return none }
-    rest.start = :excluding(next.key())
+    (:put(passed, _) | :delete(passed)) = next
+    if overlay.order.has_passed(passed, rest.end) { return none }
+    rest.start = :excluding(passed)
     if take next is :put(key, value) {
       @rest = rest
       @ahead = ahead
@@ -181,29 +182,18 @@ fn ReadAhead.merge_next<K: Owned + Copy, V: Owned + Copy>(
     if overlay.has_valid_order() and (old self).is_at(rest, source, overlay.order) {
       match result {
         some(next) => overlay.merges_first(next, rest, source)
-          and @is_at(
-            KeyRange { start: :excluding(next.key()), end: rest.end },
-            source,
-            overlay.order,
-          )
+          and next is :put(key, _) | :delete(key)
+          and @is_at(KeyRange { start: :excluding(key), end: rest.end }, source, overlay.order)
         none => overlay.shows_first(none, rest, source)
       }
     }
   }
 
   order = overlay.order
-  if overlay.pending.first_from(rest.start, order) is some(change) {
-    prove every key: K {
-      if order.is_valid() and order.is_same(key, change.key()) {
-        identical(overlay.change_of(key), some(change))
-      }
-    } by {
-      tree.ties_find_alike(overlay.pending, key, change.key(), order)
-    }
-
+  if overlay.pending.first_from(rest.start.as_start(), order) is some(change) {
     stored = @entries.last() else return change
-    if order.is_before(change.key(), stored.0) { return change }
-    if not order.is_before(stored.0, change.key()) {
+    if not order.is_lower(:below(stored.0), change.high()) { return change }
+    if not order.is_lower(:below(stored.0), change.low()) {
       _ = @entries.pop()
       return change
     }
@@ -397,14 +387,14 @@ spec fn Overlay.merges_first(
   range: KeyRange<K>,
   source: Source<K, V>,
 ) -> Bool {
-  @order.has_reached(next.key(), range.start)
+  @order.is_lower(range.start.as_start(), next.high())
     and (next is not :put(key, value) or @shows((key, value), source))
     and every entry: (K, V) {
       if @shows(entry, source) and @order.is_within(entry.0, range) {
         if next is :put(_, _) {
-          not @order.is_before(entry.0, next.key())
+          not @order.is_lower(:below(entry.0), next.low())
         } else {
-          @order.is_before(next.key(), entry.0)
+          not @order.is_lower(:below(entry.0), next.high())
         }
       }
     }

@@ -9,7 +9,7 @@ pub module
 part cursor
 
 import ./change as changes
-import ./order { KeyOrder }
+import ./order { Cut, KeyOrder }
 import ./tree { Tree }
 
 // `:put(key, value)` or `:delete(key)`.
@@ -44,11 +44,6 @@ pub type Overlay<K: Owned + Copy, V: Owned + Copy> {
 
   // The log has nothing from before the oldest open savepoint.
   claim if @marks.first() is some(oldest) { oldest.log_size == 0 } else { @undo_log.is_empty() }
-  claim every undo in @undo_log {
-    if @order.is_valid() and undo.previous is some(change) {
-      @order.is_same(undo.key, change.key())
-    }
-  }
 
   claim every pub method { identical(@order, (old self).order) and @id == (old self).id }
 
@@ -67,8 +62,9 @@ pub type Overlay<K: Owned + Copy, V: Owned + Copy> {
   // What a savepoint goes back to never changes while it's open.
   claim every pub method { @keeps_saved_views(old self) }
 
-// What a key's pending change was before a write. None means that it had none.
-type Undo<K: Owned, V: Owned> { key: K, previous: Change<K, V>? }
+// How to undo an edit of the tree: by removing the change that it added, which begins at a bound,
+// or by putting back the one that it replaced.
+type Undo<K: Owned, V: Owned> = remove(Bound<K>) | put_back(Change<K, V>)
 
 type Mark { serial: Int, log_size: Size }
 
@@ -132,7 +128,7 @@ pub fn Overlay.pending_change(self, key: K) -> read Change<K, V>? {
   from self
   claim if @has_valid_order() { identical(result, @change_of(key)) }
 
-  @pending.get(key, @order)
+  @pending.get(:below(key), @order)
 }
 
 // Whether a commit would return any change.
@@ -163,7 +159,7 @@ fn Overlay.write(edit self, take change: Change<K, V>) {
   claim @undo_log.size <= old @undo_log.size + 1
 
   // With `<=`, no key would be the same as itself, and reads would silently miss every write.
-  if @order.is_before(change.key(), change.key()) {
+  if change.precedes(change, @order) {
     panic("an overlay's comparison has to behave as < does, but it put a key before itself")
   }
 
@@ -171,17 +167,11 @@ fn Overlay.write(edit self, take change: Change<K, V>) {
   if @marks.is_empty() {
     _ = @pending.put(change, @order)
   } else {
-    key = copy change.key()
+    start = change.start()
     previous = @pending.put(change, @order)
-    prove every other: K {
-      if @has_valid_order() and @order.is_same(other, key) {
-        identical((old self).change_of(other), previous)
-      }
-    } by {
-      tree.ties_find_alike(old @pending, other, key, @order)
-    }
-
-    @undo_log.push(Undo { key, previous })
+    @undo_log.push(
+      if take previous is some(replaced) { :put_back(replaced) } else { :remove(start) }
+    )
     prove identical(@undo_log[..@undo_log.size - 1], old @undo_log)
   }
 }
@@ -242,18 +232,18 @@ pub fn Overlay.rollback(edit self, savepoint: Savepoint<K, V>) fails StaleSavepo
     // Undoing the rest of the log would still reach this savepoint, or any earlier one.
     invariant if @order.is_valid() {
       every size in 0..=log_size {
-        every key: K {
+        every cut: Cut<K> {
           identical(
-            undone(@undo_log, size, key, @pending.find(key, @order), @order),
-            undone(old @undo_log, size, key, (old self).change_of(key), @order),
+            undone(@undo_log, size, cut, @pending.find(cut, @order), @order),
+            undone(old @undo_log, size, cut, (old @pending).find(cut, @order), @order),
           )
         }
       }
     }
 
-    match take undo.previous {
-      some(previous) => _ = @pending.put(previous, @order)
-      none => @pending.remove(undo.key, @order)
+    match take undo {
+      :remove(start) => _ = @pending.remove(start.as_start(), @order)
+      :put_back(previous) => _ = @pending.put(previous, @order)
     }
   }
 }
@@ -326,26 +316,33 @@ internal spec fn Overlay.saved_undo_count(self, savepoint: Savepoint<K, V>) -> I
 pub spec fn Overlay.has_valid_order(self) -> Bool { @order.is_valid() }
 
 // A key's pending change. With the source, this decides what every read shows.
-pub spec fn Overlay.change_of(self, key: K) -> Change<K, V>? { @pending.find(key, @order) }
+pub spec fn Overlay.change_of(self, key: K) -> Change<K, V>? { @pending.find(:below(key), @order) }
 
 // The pending change that a key had at an open savepoint.
 pub spec fn Overlay.saved_change_of(self, savepoint: Savepoint<K, V>, key: K) -> Change<K, V>? {
   mark = @marks.get(savepoint.depth) else return none
-  undone(@undo_log, mark.log_size, key, @change_of(key), @order)
+  undone(@undo_log, mark.log_size, :below(key), @change_of(key), @order)
 }
 
-// What a key's change would be if the log were undone until it had `size` items.
+// What the change at a cut would be if the log were undone until it had `size` items.
 spec fn undone<K: Owned, V: Owned>(
   log: [Undo<K, V>],
   size: Int,
-  key: K,
+  cut: Cut<K>,
   current: Change<K, V>?,
   order: KeyOrder<K>,
 ) -> Change<K, V>? {
   if log.size <= max(size, 0) { return current }
-  last = log[log.size - 1]
-  earlier = if order.is_same(key, last.key) { last.previous } else { current }
-  undone(log[..log.size - 1], size, key, earlier, order)
+  earlier: Change<K, V>? = match log[log.size - 1] {
+    :remove(start) => if current is some(added) and added.holds(start.as_start(), order) {
+      none
+    } else {
+      current
+    }
+    :put_back(previous) => if previous.holds(cut, order) { previous } else { current }
+  }
+
+  undone(log[..log.size - 1], size, cut, earlier, order)
 }
 
 // Whether a savepoint isn't open now, and is another overlay's or has had its turn to be opened.
@@ -368,7 +365,7 @@ pub spec fn Overlay.has_written(self, before: Overlay<K, V>, change: Change<K, V
     and (not @has_valid_order() or every key: K {
       identical(
         @change_of(key),
-        if @order.is_same(key, change.key()) { some(change) } else { before.change_of(key) },
+        if change.covers(key, @order) { some(change) } else { before.change_of(key) },
       )
     })
 }

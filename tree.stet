@@ -3,7 +3,7 @@
 // The library's SortedMap would do, except that it can't take its order from a function.
 
 import ./change { Change, is_in_key_order, last_write }
-import ./order { Bound, KeyOrder }
+import ./order { Cut, KeyOrder }
 
 pub type Tree<K: Owned, V: Owned> = empty | node(Node<K, V>)
 
@@ -14,34 +14,32 @@ pub type Node<K: Owned, V: Owned> {
   height: Size,
 }
 
-pub fn Tree.get(self, key: K, order: KeyOrder<K>) -> read Change<K, V>? {
+// Returns the change that covers what comes just after a cut.
+pub fn Tree.get(self, cut: Cut<K>, order: KeyOrder<K>) -> read Change<K, V>? {
   from self
-  claim if @is_sorted(order) { identical(result, @find(key, order)) }
+  claim if @is_sorted(order) { identical(result, @find(cut, order)) }
 
   :node(node) = self else return none
-  if order.is_before(key, node.change.key()) { return node.left.get(key, order) }
-  if order.is_before(node.change.key(), key) { return node.right.get(key, order) }
+  if order.is_lower(cut, node.change.low()) { return node.left.get(cut, order) }
+  if not order.is_lower(cut, node.change.high()) { return node.right.get(cut, order) }
   node.change
 }
 
-// Returns the change with the earliest key that has reached `start`.
-pub fn Tree.first_from(self, start: Bound<K>, order: KeyOrder<K>) -> read Change<K, V>? {
+// Returns the earliest change that covers anything after a cut.
+pub fn Tree.first_from(self, cut: Cut<K>, order: KeyOrder<K>) -> read Change<K, V>? {
   from self
-  claim if @is_sorted(order) and result is some(first) {
-    identical(@find(first.key(), order), some(first)) and order.has_reached(first.key(), start)
-  }
-
+  claim if result is some(first) { @has(first) and order.is_lower(cut, first.high()) }
   claim if @is_sorted(order) {
-    every key: K {
-      if @has(key, order) and order.has_reached(key, start) {
-        result is some(first) and not order.is_before(key, first.key())
+    every each: Change<K, V> {
+      if @has(each) and order.is_lower(cut, each.high()) {
+        result is some(first) and (identical(first, each) or first.precedes(each, order))
       }
     }
   }
 
   :node(node) = self else return none
-  if not order.has_reached(node.change.key(), start) { return node.right.first_from(start, order) }
-  node.left.first_from(start, order) else node.change
+  if not order.is_lower(cut, node.change.high()) { return node.right.first_from(cut, order) }
+  node.left.first_from(cut, order) else node.change
 }
 
 // Stores a change, and returns the one that it replaces.
@@ -54,19 +52,14 @@ pub fn Tree.put(edit self, take change: Change<K, V>, order: KeyOrder<K>) -> Cha
 
   claim if was_sorted { @is_sorted(order) }
   claim if was_sorted {
-    identical(result, (old self).find((old change).key(), order))
+    identical(result, (old self).find((old change).low(), order))
   }
 
   claim if was_sorted {
-    every key: K {
-      identical(
-        @find(key, order),
-        if order.is_same(key, (old change).key()) {
-          some(old change)
-        } else {
-          (old self).find(key, order)
-        },
-      )
+    every each: Change<K, V> {
+      @has(each)
+        == (identical(each, old change)
+          or ((old self).has(each) and not each.clashes_with(old change, order)))
     }
   }
 
@@ -75,9 +68,9 @@ pub fn Tree.put(edit self, take change: Change<K, V>, order: KeyOrder<K>) -> Cha
     return none
   }
 
-  replaced = if order.is_before(change.key(), node.change.key()) {
+  replaced = if change.precedes(node.change, order) {
     node.left.put(change, order)
-  } else if order.is_before(node.change.key(), change.key()) {
+  } else if node.change.precedes(change, order) {
     node.right.put(change, order)
   } else {
     some(replace(edit node.change, change))
@@ -87,49 +80,51 @@ pub fn Tree.put(edit self, take change: Change<K, V>, order: KeyOrder<K>) -> Cha
   replaced
 }
 
-// Forgets a key's change, if it has one.
-pub fn Tree.remove(edit self, key: K, order: KeyOrder<K>) {
+// Removes and returns the change that `get` would find.
+pub fn Tree.remove(edit self, cut: Cut<K>, order: KeyOrder<K>) -> Change<K, V>? {
   spec was_sorted = (old self).is_sorted(order)
 
   claim if (old self).is_balanced() { @is_balanced() and 0 <= (old self).height() - @height() <= 1 }
-  claim if was_sorted { @is_sorted(order) }
   claim if was_sorted {
-    every other: K {
-      if order.is_same(other, key) {
-        not @has(other, order)
-      } else {
-        identical(@find(other, order), (old self).find(other, order))
-      }
+    @is_sorted(order) and identical(result, (old self).find(cut, order))
+  }
+
+  claim if was_sorted {
+    every each: Change<K, V> {
+      @has(each) == ((old self).has(each) and not each.holds(cut, order))
     }
   }
 
-  :node(node) = edit self else return
-  if order.is_before(key, node.change.key()) {
-    node.left.remove(key, order)
-  } else if order.is_before(node.change.key(), key) {
-    node.right.remove(key, order)
+  :node(node) = edit self else return none
+  removed = if order.is_lower(cut, node.change.low()) {
+    node.left.remove(cut, order)
+  } else if not order.is_lower(cut, node.change.high()) {
+    node.right.remove(cut, order)
   } else if node.right.pop_first() is some(next) {
-    node.change = next
+    some(replace(edit node.change, next))
   } else {
-    self = replace(edit node.left, :empty)
-    return
+    left = replace(edit node.left, :empty)
+    return @replace_root(left)
   }
 
   node.rebalance()
+  removed
 }
 
 fn Tree.pop_first(edit self) -> Change<K, V>? {
   claim (result is none) == (old self is :empty)
   claim if result is none { self is :empty }
   claim if (old self).is_balanced() { @is_balanced() and 0 <= (old self).height() - @height() <= 1 }
+  claim if result is some(first) {
+    every each: Change<K, V> {
+      (old self).has(each) == (identical(each, first) or @has(each))
+    }
+  }
+
   claim every order: KeyOrder<K> {
     if (old self).is_sorted(order) and result is some(first) {
-      @is_sorted(order) and (old self).has(first.key(), order) and every key: K {
-        (if @has(key, order) { order.is_before(first.key(), key) })
-          and identical(
-            (old self).find(key, order),
-            if order.is_same(key, first.key()) { some(first) } else { @find(key, order) },
-          )
+      @is_sorted(order) and every each: Change<K, V> {
+        if @has(each) { first.precedes(each, order) }
       }
     }
   }
@@ -141,7 +136,12 @@ fn Tree.pop_first(edit self) -> Change<K, V>? {
   }
 
   right = replace(edit node.right, :empty)
-  :node(removed) = replace(edit self, right) else panic("this tree was a node")
+  @replace_root(right)
+}
+
+// Has a root's only child take its place, and returns the root's change.
+fn Tree.replace_root(edit self, take child: Tree<K, V>) -> Change<K, V> {
+  :node(removed) = replace(edit self, child) else panic("this tree was a node")
   removed.change
 }
 
@@ -216,16 +216,19 @@ fn Node.update_height(edit self) { @height = max(@left.height(), @right.height()
 
 // The claims above are written in terms of these definitions, which are never compiled.
 
-// A key's change, found by looking at every node.
-pub spec fn Tree.find(self, key: K, order: KeyOrder<K>) -> Change<K, V>? {
-  claim if result is some(change) { order.is_same(key, change.key()) }
-
-  :node(node) = self else return none
-  if node.left.find(key, order) is some(change) { return change }
-  if order.is_same(key, node.change.key()) { node.change } else { node.right.find(key, order) }
+pub spec fn Tree.has(self, change: Change<K, V>) -> Bool {
+  :node(node) = self else return false
+  node.left.has(change) or identical(node.change, change) or node.right.has(change)
 }
 
-pub spec fn Tree.has(self, key: K, order: KeyOrder<K>) -> Bool { @find(key, order) is not none }
+// The change that covers what comes just after a cut, found by looking at every node.
+pub spec fn Tree.find(self, cut: Cut<K>, order: KeyOrder<K>) -> Change<K, V>? {
+  claim if result is some(change) { @has(change) and change.holds(cut, order) }
+
+  :node(node) = self else return none
+  if node.left.find(cut, order) is some(change) { return change }
+  if node.change.holds(cut, order) { node.change } else { node.right.find(cut, order) }
+}
 
 // The changes, from left to right.
 pub spec fn Tree.list(self) -> [Change<K, V>] {
@@ -236,16 +239,16 @@ pub spec fn Tree.list(self) -> [Change<K, V>] {
 // Whether the order is valid, and the tree is a search tree by it.
 pub spec fn Tree.is_sorted(self, order: KeyOrder<K>) -> Bool {
   claim if result { order.is_valid() }
-  claim if result and self is :node(node) { @has(node.change.key(), order) }
+  claim if result and self is :node(node) { @has(node.change) }
 
   :node(node) = self else return order.is_valid()
   node.left.is_sorted(order)
     and node.right.is_sorted(order)
-    and (every key: K {
-      if node.left.has(key, order) { order.is_before(key, node.change.key()) }
+    and (every each: Change<K, V> {
+      if node.left.has(each) { each.precedes(node.change, order) }
     })
-    and (every key: K {
-      if node.right.has(key, order) { order.is_before(node.change.key(), key) }
+    and (every each: Change<K, V> {
+      if node.right.has(each) { node.change.precedes(each, order) }
     })
 }
 
@@ -258,15 +261,12 @@ pub spec fn Tree.is_balanced(self) -> Bool {
     and -1 <= node.left.height() - node.right.height() <= 1
 }
 
-// Whether a node holds the same changes as a sorted one did, and is still sorted.
+// Whether a node holds the same changes as another, and is sorted if that was.
 spec fn Node.is_rearranged(self, before: Node<K, V>, order: KeyOrder<K>) -> Bool {
   was = Tree<K, V>.node(before)
   now = Tree<K, V>.node(self)
-  if was.is_sorted(order) {
-    now.is_sorted(order) and every key: K { identical(now.find(key, order), was.find(key, order)) }
-  } else {
-    true
-  }
+  (every each: Change<K, V> { now.has(each) == was.has(each) })
+    and (now.is_sorted(order) or not was.is_sorted(order))
 }
 
 // How many nodes the longest path has, whatever heights are stored.
@@ -290,7 +290,7 @@ pub proof fn balanced_is_shallow<K: Owned, V: Owned>(tree: Tree<K, V>) {
 // Two spellings of a key find the same change.
 pub proof fn ties_find_alike<K: Owned, V: Owned>(tree: Tree<K, V>, a: K, b: K, order: KeyOrder<K>) {
   require order.is_valid(), order.is_same(a, b)
-  claim identical(tree.find(a, order), tree.find(b, order))
+  claim identical(tree.find(:below(a), order), tree.find(:below(b), order))
 
   if tree is :node(node) {
     ties_find_alike(node.left, a, b, order)
@@ -301,17 +301,17 @@ pub proof fn ties_find_alike<K: Owned, V: Owned>(tree: Tree<K, V>, a: K, b: K, o
 // A sorted tree's list is in key order, and has the same effect on each key as the tree does.
 pub proof fn list_matches<K: Owned, V: Owned>(tree: Tree<K, V>, order: KeyOrder<K>) {
   require tree.is_sorted(order)
-  claim every change in tree.list() { tree.has(change.key(), order) }
+  claim every change in tree.list() { tree.has(change) }
   claim is_in_key_order(tree.list(), order)
   claim every key: K {
-    identical(last_write(tree.list(), key, order), tree.find(key, order))
+    identical(last_write(tree.list(), key, order), tree.find(:below(key), order))
   }
 
   if tree is :node(node) {
     list_matches(node.left, order)
     list_matches(node.right, order)
     prove every key: K {
-      identical(last_write(tree.list(), key, order), tree.find(key, order))
+      identical(last_write(tree.list(), key, order), tree.find(:below(key), order))
     } by {
       later_writes_win(node.left.list() + [node.change], node.right.list(), key, order)
       later_writes_win(node.left.list(), [node.change], key, order)

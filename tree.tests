@@ -12,10 +12,13 @@ fn balanced_height(tree: Tree<Int, Int>) -> Int {
 
 fn expect_holds(tree: Tree<Int, Int>, model: Map<Int, Int>) {
   _ = balanced_height(tree)
-  for key, value in model { expect tree.get(key, by_number()) == :put(key, value) }
+  for key, value in model {
+    expect tree.get(:below(key), by_number()) == :put(key, value)
+  }
+
   var changes = List<Change<Int, Int>>()
   tree.move_to(edit changes)
-  expect changes.map(change => change.key()) == model.keys().sorted()
+  expect changes == model.keys().sorted().map(key => Change<Int, Int>.put(key, model[key]))
 }
 
 type SmallKey = Int where 0 <= it < 24
@@ -31,8 +34,8 @@ test "a tree agrees with a Map, and stays balanced" (steps: List<Step>) {
         model[key] = value
       }
       :remove(key) => {
-        tree.remove(key, by_number())
-        _ = model.swap_remove(key)
+        removed = tree.remove(:below(key), by_number())
+        expect removed == model.swap_remove(key).map(earlier => Change<Int, Int>.put(key, earlier))
       }
     }
 
@@ -49,7 +52,7 @@ test "rising, falling and scattered keys all make a balanced tree" {
   }
 
   expect_holds(tree, model)
-  expect tree.get(1009, by_number()) is none
+  expect tree.get(:below(1009), by_number()) is none
 }
 
 test "a large tree stays balanced as its keys are removed in any order" {
@@ -62,8 +65,9 @@ test "a large tree stays balanced as its keys are removed in any order" {
   }
 
   for n in 0..211 {
-    tree.remove(n * remove_stride % 211, by_number())
-    _ = model.swap_remove(n * remove_stride % 211)
+    key = n * remove_stride % 211
+    _ = tree.remove(:below(key), by_number())
+    _ = model.swap_remove(key)
     expect_holds(tree, model)
   }
 

@@ -194,7 +194,8 @@ test "a discard brings back the keys that a failed step had passed" {
 
 test "a failed step can be tried again after a commit" {
   var walk = failed_walk()
-  for change in walk.edits.commit() { walk.source.rows.retain(row => row.0 != change.key()) }
+  change_set = walk.edits.commit()
+  walk.source.rows.retain(row => not change_set.has(:delete(row.0)))
   expect walk.next() == (5, 50)
 }
 

@@ -54,10 +54,16 @@ fn Store.scan(self, range: KeyRange<Int>, paging: Paging) -> List<(Int, Int)> {
   copy rows.first_items(paging.size)
 }
 
+fn key_of(write: Change<Int, Int>) -> Int {
+  match write {
+    :put(key, _) | :delete(key) => key
+  }
+}
+
 fn Store.after(self, writes: [Change<Int, Int>]) -> Store {
   var rows = @rows
   for write in writes {
-    rows.retain(row => rank(row.0, @sorting) != rank(write.key(), @sorting))
+    rows.retain(row => rank(row.0, @sorting) != rank(key_of(write), @sorting))
     if write is :put(key, value) { rows.push((key, value)) }
   }
 
@@ -253,8 +259,8 @@ fn Trial.expect_agreement(self) {
 
   changes = @edits.changes()
   expect @source.after(changes) == outcome
-  written = Set.of(@writes.map(write => rank(write.key(), @source.sorting)))
-  expect changes.map(change => rank(change.key(), @source.sorting)) == written.keys().sorted()
+  written = Set.of(@writes.map(write => rank(key_of(write), @source.sorting)))
+  expect changes.map(change => rank(key_of(change), @source.sorting)) == written.keys().sorted()
 }
 
 test "an overlay agrees with the model" (
