@@ -1,15 +1,29 @@
 // One write: what an overlay holds, and what a change set is made of.
 
-import ./order { Bound, Cut, KeyOrder }
+import ./order { Bound, Cut, KeyOrder, KeyRange }
 
 // There's no `key` method, since a caller would take a range for one key.
-pub type Change<K: Owned, V: Owned> = put(K, V) | delete(K)
+pub type Change<K: Owned, V: Owned> = put(K, V) | delete(K) | delete_range(KeyRange<K>)
+
+// Returns the change that deletes a range that isn't empty. From a key to itself, it's a plain one.
+internal fn deletion_of<K: Owned + Copy, V: Owned>(
+  take range: KeyRange<K>,
+  order: KeyOrder<K>,
+) -> Change<K, V> {
+  if range.start is :including(first)
+      and range.end is :including(last)
+      and not order.is_before(first, last) {
+    :delete(first)
+  } else {
+    :delete_range(range)
+  }
+}
 
 // Returns the value that a key has after this change, or none if it's deleted.
 pub fn Change.value(self) -> read V? {
   match self {
     :put(_, value) => some(value)
-    :delete(_) => none
+    :delete(_) | :delete_range(_) => none
   }
 }
 
@@ -17,28 +31,63 @@ pub fn Change.value(self) -> read V? {
 internal fn Change.low(self) -> Cut<K> {
   match self {
     :put(key, _) | :delete(key) => :below(key)
+    :delete_range(range) => range.start.as_start()
   }
 }
 
 internal fn Change.high(self) -> Cut<K> {
   match self {
     :put(key, _) | :delete(key) => :above(key)
+    :delete_range(range) => range.end.as_end()
   }
 }
 
-// Returns the low cut as a bound, which can be stored.
+// These are the same two cuts as bounds, which can be stored.
 internal fn Change.start<K: Owned + Copy, V: Owned>(self) -> Bound<K> {
   match self {
     :put(key, _) | :delete(key) => :including(key)
+    :delete_range(range) => range.start
   }
 }
 
-// Whether this can come before another change in a change set.
+internal fn Change.end<K: Owned + Copy, V: Owned>(self) -> Bound<K> {
+  match self {
+    :put(key, _) | :delete(key) => :including(key)
+    :delete_range(range) => range.end
+  }
+}
+
+// Returns the deletion that covers both this and a change that it overlaps or meets.
+internal fn Change.joined_with<K: Owned + Copy, V: Owned>(
+  self,
+  other: Change<K, V>,
+  order: KeyOrder<K>,
+) -> Change<K, V> {
+  start = if order.is_lower(other.low(), @low()) { other.start() } else { @start() }
+  end = if order.is_lower(@high(), other.high()) { other.end() } else { @end() }
+  deletion_of<K, V>(KeyRange { start, end }, order)
+}
+
+// Whether this can come before another change in a change set. Two deletions need a gap between
+// them, since they'd be one entry if they met.
 internal fn Change.precedes(self, other: Change<K, V>, order: KeyOrder<K>) -> Bool {
-  not order.is_lower(other.low(), @high())
+  if self is :put(_, _) or other is :put(_, _) {
+    not order.is_lower(other.low(), @high())
+  } else {
+    order.is_lower(@high(), other.low())
+  }
 }
 
 // The claims are written in terms of these definitions, which are never compiled.
+
+// Whether this can be in a change set, where no range is empty or runs from a key to itself.
+internal spec fn Change.is_well_formed(self, order: KeyOrder<K>) -> Bool {
+  :delete_range(range) = self else return true
+  not order.is_empty(range)
+    and not (range.start is :including(first)
+      and range.end is :including(last)
+      and order.is_same(first, last))
+}
 
 // Whether two changes can't both be in a change set.
 internal spec fn Change.clashes_with(self, other: Change<K, V>, order: KeyOrder<K>) -> Bool {
@@ -53,7 +102,13 @@ internal spec fn Change.holds(self, cut: Cut<K>, order: KeyOrder<K>) -> Bool {
 internal spec fn Change.covers(self, key: K, order: KeyOrder<K>) -> Bool {
   match self {
     :put(own, _) | :delete(own) => order.is_same(key, own)
+    :delete_range(range) => order.is_within(key, range)
   }
+}
+
+// What an entry that covers a key does to just that key.
+internal spec fn for_key<K: Owned, V: Owned>(entry: Change<K, V>?, key: K) -> Change<K, V>? {
+  if entry is some(:delete_range(_)) { :delete(key) } else { entry }
 }
 
 // The write that decides a key's value, if these are made one after another.

@@ -119,13 +119,21 @@ pub fn Cursor.next<K: Owned + Copy, V: Owned + Copy, E>(
     }
 
     next = try ahead.merge_next(overlay, rest)
-    (:put(passed, _) | :delete(passed)) = next
-    if overlay.order.has_passed(passed, rest.end) { return none }
-    rest.start = :excluding(passed)
-    if take next is :put(key, value) {
-      @rest = rest
-      @ahead = ahead
-      return (key, value)
+    match take next {
+      :put(key, value) => {
+        if overlay.order.has_passed(key, rest.end) { return none }
+        @rest.start = :excluding(key)
+        @ahead = ahead
+        return (key, value)
+      }
+      :delete(key) => {
+        if overlay.order.has_passed(key, rest.end) { return none }
+        rest.start = :excluding(key)
+      }
+      :delete_range(range) => {
+        rest.start = try range.end.opposite()
+        if overlay.order.is_empty(rest) { return none }
+      }
     }
   }
 }
@@ -169,8 +177,8 @@ fn ReadAhead.of(take page: List<(K, V)>, start: Bound<K>, order: KeyOrder<K>) ->
   ReadAhead { is_complete: entries.is_empty(), entries }
 }
 
-// Returns the earlier of the source's next entry and the next pending change. If they have the same
-// key, the change wins and the entry is dropped.
+// Returns the earlier of the source's next entry and the next pending change. A change wins over
+// the entries that it covers, which are dropped.
 fn ReadAhead.merge_next<K: Owned + Copy, V: Owned + Copy>(
   edit self,
   overlay: Overlay<K, V>,
@@ -190,13 +198,13 @@ fn ReadAhead.merge_next<K: Owned + Copy, V: Owned + Copy>(
   }
 
   order = overlay.order
-  if overlay.pending.first_from(rest.start.as_start(), order) is some(change) {
-    stored = @entries.last() else return change
-    if not order.is_lower(:below(stored.0), change.high()) { return change }
-    if not order.is_lower(:below(stored.0), change.low()) {
+  if overlay.pending.first_from(rest.start.as_start(), order) is some(change)
+      and not (@entries.last() is some(first) and order.is_lower(:below(first.0), change.low())) {
+    while @entries.last() is some(stored) and order.is_lower(:below(stored.0), change.high()) {
       _ = @entries.pop()
-      return change
     }
+
+    return change
   }
 
   (key, value) = try @entries.pop()

@@ -84,6 +84,16 @@ internal fn Bound.as_end(self) -> Cut<K> {
   }
 }
 
+// Returns the bound that has just the keys that this one leaves out, or none if it's open. So an
+// end becomes the start of what's after it, and a start becomes the end of what's before it.
+internal fn Bound.opposite<K: Owned + Copy>(self) -> Bound<K>? {
+  match self {
+    :unbounded => none
+    :including(key) => :excluding(key)
+    :excluding(key) => :including(key)
+  }
+}
+
 pub fn KeyOrder.is_lower(self, a: Cut<K>, b: Cut<K>) -> Bool {
   match (a, b) {
     (:top, _) | (_, :bottom) => false

@@ -12,7 +12,7 @@ import ./change as changes
 import ./order { Cut, KeyOrder }
 import ./tree { Tree }
 
-// `:put(key, value)` or `:delete(key)`.
+// `:put(key, value)`, `:delete(key)` or `:delete_range(range)`.
 pub type Change<K: Owned, V: Owned> = changes.Change<K, V>
 
 // `:unbounded`, `:including(key)` or `:excluding(key)`.
@@ -27,7 +27,7 @@ pub type Overlay<K: Owned + Copy, V: Owned + Copy> {
   order: KeyOrder<K>,
   id: Int?,  // Overlays that were made without one all share none.
   pending: Tree<K, V> = :empty,
-  undo_log: List<Undo<K, V>> = [],  // One item for each write since the oldest open savepoint.
+  undo_log: List<Undo<K, V>> = [],  // Each edit of `pending` since the oldest open savepoint.
   marks: List<Mark> = [],  // The open savepoints, oldest first.
   next_serial: Int = 0,  // This never starts over, since that would revive stale savepoints.
   transaction: Int = 0,  // Counts commits and discards, after which the source may have changed.
@@ -63,7 +63,7 @@ pub type Overlay<K: Owned + Copy, V: Owned + Copy> {
   claim every pub method { @keeps_saved_views(old self) }
 
 // How to undo an edit of the tree: by removing the change that it added, which begins at a bound,
-// or by putting back the one that it replaced.
+// or by putting back the one that it replaced or removed.
 type Undo<K: Owned, V: Owned> = remove(Bound<K>) | put_back(Change<K, V>)
 
 type Mark { serial: Int, log_size: Size }
@@ -119,23 +119,22 @@ pub fn Overlay.get<K: Owned + Copy, V: Owned + Copy, E>(
     if lookup(key) returns stored { succeeds and identical(result, stored) } else { fails }
   }
 
-  change = @pending_change(key) else return lookup(key)
+  change = @pending.get(:below(key), @order) else return lookup(key)
   some(try change.value())
 }
 
-// Returns what a commit would do to a key, or none if it would leave the key alone.
-pub fn Overlay.pending_change(self, key: K) -> read Change<K, V>? {
-  from self
+// Returns what a commit would do to a key, or none if it would leave the key alone. For a key in a
+// deleted range, that's a plain deletion.
+pub fn Overlay.pending_change(self, key: K) -> Change<K, V>? {
   claim if @has_valid_order() { identical(result, @change_of(key)) }
 
-  @pending.get(:below(key), @order)
+  change = try @pending.get(:below(key), @order)
+  if change is :delete_range(_) { :delete(key) } else { change }
 }
 
 // Whether a commit would return any change.
 pub fn Overlay.has_changes(self) -> Bool {
-  claim if @has_valid_order() {
-    result == any key: K { @change_of(key) is not none }
-  }
+  claim if @has_valid_order() { result == not @change_set().is_empty() }
 
   @pending is not :empty
 }
@@ -143,6 +142,7 @@ pub fn Overlay.has_changes(self) -> Bool {
 pub fn Overlay.put(edit self, take key: K, take value: V) {
   claim @has_written(old self, :put(old key, old value))
 
+  @check_key(key)
   @write(:put(key, value))
 }
 
@@ -150,30 +150,88 @@ pub fn Overlay.put(edit self, take key: K, take value: V) {
 pub fn Overlay.delete(edit self, take key: K) {
   claim @has_written(old self, :delete(old key))
 
+  @check_key(key)
   @write(:delete(key))
+}
+
+// Deletes every key in a range, as one write that doesn't read the source. Deleting an empty range
+// changes nothing.
+pub fn Overlay.delete_range(edit self, take range: KeyRange<K>) {
+  claim if @order.is_empty(old range) {
+    identical(self, old self)
+  } else {
+    @has_written(old self, changes.deletion_of<K, V>(old range, @order))
+  }
+
+  if range.start is :including(key) | :excluding(key) { @check_key(key) }
+  if range.end is :including(key) | :excluding(key) { @check_key(key) }
+  if not @order.is_empty(range) { @write(changes.deletion_of<K, V>(range, @order)) }
+}
+
+// With `<=`, no key would be the same as itself, and reads would silently miss every write.
+fn Overlay.check_key(self, key: K) {
+  if @order.is_before(key, key) {
+    panic("an overlay's comparison has to behave as < does, but it put a key before itself")
+  }
 }
 
 fn Overlay.write(edit self, take change: Change<K, V>) {
   claim @has_written(old self, old change) and @keeps_saved_views(old self)
   claim identical(@order, (old self).order) and @next_serial == old @next_serial
-  claim @undo_log.size <= old @undo_log.size + 1
-
-  // With `<=`, no key would be the same as itself, and reads would silently miss every write.
-  if change.precedes(change, @order) {
-    panic("an overlay's comparison has to behave as < does, but it put a key before itself")
-  }
 
   @revision += 1
-  if @marks.is_empty() {
-    _ = @pending.put(change, @order)
-  } else {
-    start = change.start()
-    previous = @pending.put(change, @order)
-    @undo_log.push(
-      if take previous is some(replaced) { :put_back(replaced) } else { :remove(start) }
-    )
-    prove identical(@undo_log[..@undo_log.size - 1], old @undo_log)
+  refused = @try_add(change) else return
+  if refused is :put(_, _) { @split_range_around(refused) } else { @merge_deletion(refused) }
+}
+
+// Stores a put whose key is in a deleted range, and keeps what's left of that on each side.
+fn Overlay.split_range_around(edit self, take put: Change<K, V>) {
+  :delete_range(range) = @pending.get(put.low(), @order) else panic("only a range refuses a put")
+  :put(key, _) = put else panic("this is a put")
+  pieces = [
+    KeyRange { ..range, end: :excluding(key) },
+    KeyRange { ..range, start: :excluding(key) },
+  ]
+  @remove(put.start())
+  @add(put)
+  for piece in take pieces {
+    if not @order.is_empty(piece) { @add(:delete_range(piece)) }
   }
+}
+
+// Stores a deletion in place of the puts that it covers, as one range with the deletions that it
+// overlaps or meets.
+fn Overlay.merge_deletion(edit self, take deletion: Change<K, V>) {
+  var merged = deletion
+  while @pending.clash_with(merged, @order) is some(clash) {
+    merged = merged.joined_with(clash, @order)
+    @remove(clash.start())
+  }
+
+  @add(merged)
+}
+
+// Every write edits the tree through these three, which log what they do while a savepoint is open.
+
+// Returns the change if the tree refuses it.
+fn Overlay.try_add(edit self, take change: Change<K, V>) -> Change<K, V>? {
+  start = if @marks.is_empty() { none } else { some(change.start()) }
+  match take @pending.put(change, @order) {
+    :added => if take start is some(added) { @undo_log.push(:remove(added)) }
+    :replaced(previous) => if not @marks.is_empty() { @undo_log.push(:put_back(previous)) }
+    :refused(refused) => return refused
+  }
+
+  none
+}
+
+fn Overlay.add(edit self, take change: Change<K, V>) {
+  if @try_add(change) is not none { panic("room was made for this change") }
+}
+
+fn Overlay.remove(edit self, start: Bound<K>) {
+  removed = @pending.remove(start.as_start(), @order) else panic("a change begins here")
+  if not @marks.is_empty() { @undo_log.push(:put_back(removed)) }
 }
 
 // Opens a savepoint, inside any that are already open.
@@ -243,7 +301,9 @@ pub fn Overlay.rollback(edit self, savepoint: Savepoint<K, V>) fails StaleSavepo
 
     match take undo {
       :remove(start) => _ = @pending.remove(start.as_start(), @order)
-      :put_back(previous) => _ = @pending.put(previous, @order)
+      :put_back(previous) => if @pending.put(previous, @order) is :refused(_) {
+        panic("what clashed with this change has been undone")
+      }
     }
   }
 }
@@ -265,8 +325,9 @@ pub fn Overlay.release(edit self, savepoint: Savepoint<K, V>) fails StaleSavepoi
   if @marks.is_empty() { @undo_log = [] }
 }
 
-// Returns the change set, which has the last surviving write of each key, in key order. It may
-// delete a key that the source lacks. The overlay is left as `discard` leaves it.
+// Returns the change set, which does to each key what its last surviving write did. It's in key
+// order, no two entries cover the same key, and deletions that overlap or meet are one entry. It
+// may delete a key that the source lacks. The overlay is left as `discard` leaves it.
 pub fn Overlay.commit(edit self) -> List<Change<K, V>> {
   claim (old self).has_change_set(result) and @is_blank()
   claim @transaction > old @transaction
@@ -316,12 +377,28 @@ internal spec fn Overlay.saved_undo_count(self, savepoint: Savepoint<K, V>) -> I
 pub spec fn Overlay.has_valid_order(self) -> Bool { @order.is_valid() }
 
 // A key's pending change. With the source, this decides what every read shows.
-pub spec fn Overlay.change_of(self, key: K) -> Change<K, V>? { @pending.find(:below(key), @order) }
+pub spec fn Overlay.change_of(self, key: K) -> Change<K, V>? {
+  changes.for_key(@pending.find(:below(key), @order), key)
+}
+
+// What a commit would return.
+pub spec fn Overlay.change_set(self) -> [Change<K, V>] { @pending.list() }
 
 // The pending change that a key had at an open savepoint.
 pub spec fn Overlay.saved_change_of(self, savepoint: Savepoint<K, V>, key: K) -> Change<K, V>? {
+  changes.for_key(@saved_entry_at(savepoint, :below(key)), key)
+}
+
+// The change set's entry that covers what comes just after a cut, now and at an open savepoint.
+internal spec fn Overlay.entry_at(self, cut: Cut<K>) -> Change<K, V>? { @pending.find(cut, @order) }
+
+internal spec fn Overlay.saved_entry_at(
+  self,
+  savepoint: Savepoint<K, V>,
+  cut: Cut<K>,
+) -> Change<K, V>? {
   mark = @marks.get(savepoint.depth) else return none
-  undone(@undo_log, mark.log_size, :below(key), @change_of(key), @order)
+  undone(@undo_log, mark.log_size, cut, @entry_at(cut), @order)
 }
 
 // What the change at a cut would be if the log were undone until it had `size` items.

@@ -1,4 +1,5 @@
-// The pending changes, at most one for each key, in an AVL tree.
+// The pending changes, in an AVL tree. Each precedes the next, so no two cover the same key, and no
+// two deletions meet. Two changes that would break that are said to clash.
 //
 // The library's SortedMap would do, except that it can't take its order from a function.
 
@@ -42,42 +43,87 @@ pub fn Tree.first_from(self, cut: Cut<K>, order: KeyOrder<K>) -> read Change<K, 
   node.left.first_from(cut, order) else node.change
 }
 
-// Stores a change, and returns the one that it replaces.
-pub fn Tree.put(edit self, take change: Change<K, V>, order: KeyOrder<K>) -> Change<K, V>? {
-  spec was_sorted = (old self).is_sorted(order)
+// Returns one of the changes that clash with another.
+pub fn Tree.clash_with(self, change: Change<K, V>, order: KeyOrder<K>) -> read Change<K, V>? {
+  from self
+  claim if result is some(clash) { @has(clash) and clash.clashes_with(change, order) }
+  claim if @is_sorted(order) and change.is_well_formed(order) and result is none {
+    @has_room_for(change, order)
+  }
+
+  :node(node) = self else return none
+  if change.precedes(node.change, order) { return node.left.clash_with(change, order) }
+  if node.change.precedes(change, order) { return node.right.clash_with(change, order) }
+  node.change
+}
+
+// What came of a `put`, with the change that was replaced or refused.
+pub type Placement<K: Owned, V: Owned> = added | replaced(Change<K, V>) | refused(Change<K, V>)
+
+// Stores a change, in place of any other for just the same key. It refuses one that clashes in any
+// other way, which takes a range, so a write that meets no range only has to search once.
+pub fn Tree.put(edit self, take change: Change<K, V>, order: KeyOrder<K>) -> Placement<K, V> {
+  spec is_in_order = (old self).is_sorted(order) and (old change).is_well_formed(order)
 
   claim if (old self).is_balanced() {
-    @is_balanced() and 0 <= @height() - (old self).height() <= if result is none { 1 } else { 0 }
+    @is_balanced() and 0 <= @height() - (old self).height() <= if result is :added { 1 } else { 0 }
   }
 
-  claim if was_sorted { @is_sorted(order) }
-  claim if was_sorted {
-    identical(result, (old self).find((old change).low(), order))
+  claim if is_in_order { @is_sorted(order) }
+  claim if result is :refused(back) { identical(back, old change) and identical(self, old self) }
+  claim if is_in_order {
+    match result {
+      :added => (old self).has_room_for(old change, order)
+      :replaced(previous) => (old self).has(previous)
+        and previous.clashes_with(old change, order)
+        and previous is not :delete_range(_)
+        and old change is not :delete_range(_)
+      :refused(_) => any each: Change<K, V> {
+        (old self).has(each)
+          and each.clashes_with(old change, order)
+          and (each is :delete_range(_) or old change is :delete_range(_))
+      }
+    }
   }
 
-  claim if was_sorted {
+  claim if is_in_order and result is not :refused(_) {
     every each: Change<K, V> {
       @has(each)
         == (identical(each, old change)
-          or ((old self).has(each) and not each.clashes_with(old change, order)))
+          or ((old self).has(each)
+            and not (result is :replaced(previous) and identical(each, previous))))
     }
   }
 
   :node(node) = edit self else {
     self = :node(Node { change, left: :empty, right: :empty, height: 1 })
-    return none
+    return :added
   }
 
-  replaced = if change.precedes(node.change, order) {
+  placement: Placement<K, V> = if change.precedes(node.change, order) {
     node.left.put(change, order)
   } else if node.change.precedes(change, order) {
     node.right.put(change, order)
+  } else if node.can_be_replaced_by(change, order) {
+    :replaced(replace(edit node.change, change))
   } else {
-    some(replace(edit node.change, change))
+    :refused(change)
   }
 
-  if replaced is none { node.rebalance() }
-  replaced
+  if placement is :added { node.rebalance() }
+  placement
+}
+
+// Whether a change that clashes with this node's is for just the same key, and clashes with no
+// other.
+fn Node.can_be_replaced_by(self, change: Change<K, V>, order: KeyOrder<K>) -> Bool {
+  match (@change, change) {
+    (:delete_range(_), _) | (_, :delete_range(_)) => false
+    (_, :put(_, _)) | (:delete(_), _) => true
+    // The put may be all that keeps a range from meeting the deletion.
+    (:put(_, _), :delete(_)) =>
+      @left.clash_with(change, order) is none and @right.clash_with(change, order) is none
+  }
 }
 
 // Removes and returns the change that `get` would find.
@@ -221,6 +267,12 @@ pub spec fn Tree.has(self, change: Change<K, V>) -> Bool {
   node.left.has(change) or identical(node.change, change) or node.right.has(change)
 }
 
+pub spec fn Tree.has_room_for(self, change: Change<K, V>, order: KeyOrder<K>) -> Bool {
+  every each: Change<K, V> {
+    if @has(each) { not each.clashes_with(change, order) }
+  }
+}
+
 // The change that covers what comes just after a cut, found by looking at every node.
 pub spec fn Tree.find(self, cut: Cut<K>, order: KeyOrder<K>) -> Change<K, V>? {
   claim if result is some(change) { @has(change) and change.holds(cut, order) }
@@ -242,7 +294,8 @@ pub spec fn Tree.is_sorted(self, order: KeyOrder<K>) -> Bool {
   claim if result and self is :node(node) { @has(node.change) }
 
   :node(node) = self else return order.is_valid()
-  node.left.is_sorted(order)
+  node.change.is_well_formed(order)
+    and node.left.is_sorted(order)
     and node.right.is_sorted(order)
     and (every each: Change<K, V> {
       if node.left.has(each) { each.precedes(node.change, order) }

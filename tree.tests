@@ -29,8 +29,8 @@ test "a tree agrees with a Map, and stays balanced" (steps: List<Step>) {
   for value, step in steps {
     match step {
       :put(key) => {
-        replaced = tree.put(:put(key, value), by_number())
-        expect replaced == model.get(key).map(earlier => Change<Int, Int>.put(key, earlier))
+        expect tree.put(:put(key, value), by_number())
+          == if model.get(key) is some(earlier) { :replaced(:put(key, earlier)) } else { :added }
         model[key] = value
       }
       :remove(key) => {
@@ -47,7 +47,7 @@ test "rising, falling and scattered keys all make a balanced tree" {
   stride = each(1, 1008, 389)
   var tree: Tree<Int, Int> = :empty, model = Map<Int, Int>()
   for n in 0..1009 {
-    expect tree.put(:put(n * stride % 1009, n), by_number()) is none
+    expect tree.put(:put(n * stride % 1009, n), by_number()) is :added
     model[n * stride % 1009] = n
   }
 

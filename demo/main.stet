@@ -79,6 +79,7 @@ fn main() {
     match change {
       :put(account, balance) => _ = balances.put(account, balance)
       :delete(account) => _ = balances.remove(account)
+      :delete_range(_) => panic("this ledger deletes no range")
     }
   }
 

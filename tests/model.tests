@@ -57,6 +57,7 @@ fn Store.scan(self, range: KeyRange<Int>, paging: Paging) -> List<(Int, Int)> {
 fn key_of(write: Change<Int, Int>) -> Int {
   match write {
     :put(key, _) | :delete(key) => key
+    :delete_range(_) => panic("the model deletes no range")
   }
 }
 
