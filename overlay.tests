@@ -64,6 +64,33 @@ test "a value of none isn't a deletion" {
   expect edits.get(1, _ => some(some(5))) is some(value) and value is none
 }
 
+test "a range's ends go by the comparison, and keep their spellings" {
+  rows: List<(Text, Int)> = [("ann", 1), ("Bob", 2), ("cy", 3), ("Di", 4)]
+  var edits = Overlay<Text, Int>.new(ignoring_case)
+  edits.delete_range(KeyRange { start: :including("BOB"), end: :excluding("di") })
+  edits.put("CY", 9)
+  entries = edits.entries(range => rows.filter(row => edits.order.has_reached(row.0, range.start)))
+  expect entries == [("ann", 1), ("CY", 9), ("Di", 4)]
+  expect edits.commit() == [
+    :delete_range(KeyRange { start: :including("BOB"), end: :excluding("CY") }),
+    :put("CY", 9),
+    :delete_range(KeyRange { start: :excluding("CY"), end: :excluding("di") }),
+  ]
+}
+
+fn is_greater(a: Int, b: Int) -> Bool { a > b }
+
+test "a range runs the way that the comparison does" {
+  rows = List.filled_by(9, n => (9 - n, 90 - 10 * n))
+  var edits = Overlay<Int, Int>.new(is_greater)
+  before = edits
+  edits.delete_range(KeyRange { start: :including(3), end: :including(7) })
+  expect edits == before
+  edits.delete_range(KeyRange { start: :including(7), end: :including(3) })
+  entries = edits.entries(range => rows.filter(row => edits.order.has_reached(row.0, range.start)))
+  expect entries.map(entry => entry.0) == [9, 8, 2, 1]
+}
+
 fn is_at_most(a: Int, b: Int) -> Bool { a <= b }
 
 test "a comparison that behaves as <= is caught at the first write" {
@@ -108,6 +135,25 @@ test "a NaN isn't taken for another key, wherever it comes from" {
       :end => _ = edits.entries(KeyRange { end: :excluding(nan) }, _ => [])
       :stored => _ = Cursor<F64, Int>.new().next(edits, _ => [(nan, 9)])
     }
+  }) fails tasks.StopReport { reason: :panic, .. }
+}
+
+fn is_float_at_most(a: F64, b: F64) -> Bool { a <= b }
+
+// Each range that has a key at one end, and at the other nothing, a lower key or a higher one.
+fn each_range_ending_at(key: F64) -> KeyRange<F64> {
+  end = each(Bound<F64>.including(key), :excluding(key))
+  other = each(Bound<F64>.unbounded, :including(-1.0), :excluding(9.0))
+  each(KeyRange { start: end, end: other }, KeyRange { start: other, end })
+}
+
+test "a range's end panics if it would as a written key, even if the range is open or empty" {
+  (is_before, key) = each((ascending<F64>, nan), (is_float_at_most, 1.0))
+  range = each_range_ending_at(key)
+  sim.allow_panics(1)
+  expect tasks.isolated(() => {
+    var edits = Overlay<F64, Int>.new(is_before)
+    edits.delete_range(range)
   }) fails tasks.StopReport { reason: :panic, .. }
 }
 

@@ -30,20 +30,38 @@ fn Store.get(self, key: Int) -> Int? {
   (try @rows.first_where(row => rank(row.0, @sorting) == rank(key, @sorting))).1
 }
 
+// The model lays the keys out on a line. Each is at twice its rank, and an odd place stands for all
+// that could come between two keys. These are a range's first and last places.
+const far = 2 * key_count + 1
+
+fn places_of(range: KeyRange<Int>, sorting: Sorting) -> (Int, Int) {
+  first = match range.start {
+    :unbounded => -far
+    :including(key) => 2 * rank(key, sorting)
+    :excluding(key) => 2 * rank(key, sorting) + 1
+  }
+
+  last = match range.end {
+    :unbounded => far
+    :including(key) => 2 * rank(key, sorting)
+    :excluding(key) => 2 * rank(key, sorting) - 1
+  }
+
+  (first, last)
+}
+
+fn is_empty(range: KeyRange<Int>, sorting: Sorting) -> Bool {
+  (first, last) = places_of(range, sorting)
+  first > last
+}
+
+fn is_within(key: Int, range: KeyRange<Int>, sorting: Sorting) -> Bool {
+  (first, last) = places_of(range, sorting)
+  first <= 2 * rank(key, sorting) <= last
+}
+
 fn Store.rows_in(self, range: KeyRange<Int>) -> List<(Int, Int)> {
-  low = match range.start {
-    :unbounded => Int.min_value()
-    :including(key) => rank(key, @sorting)
-    :excluding(key) => rank(key, @sorting) + 1
-  }
-
-  high = match range.end {
-    :unbounded => Int.max_value()
-    :including(key) => rank(key, @sorting)
-    :excluding(key) => rank(key, @sorting) - 1
-  }
-
-  @rows.filter(row => low <= rank(row.0, @sorting) <= high)
+  @rows.filter(row => is_within(row.0, range, @sorting))
 }
 
 type PageSize = Int where 1 <= it <= 4
@@ -54,31 +72,74 @@ fn Store.scan(self, range: KeyRange<Int>, paging: Paging) -> List<(Int, Int)> {
   copy rows.first_items(paging.size)
 }
 
-fn key_of(write: Change<Int, Int>) -> Int {
+fn range_of(write: Change<Int, Int>) -> KeyRange<Int> {
   match write {
-    :put(key, _) | :delete(key) => key
-    :delete_range(_) => panic("the model deletes no range")
+    :put(key, _) | :delete(key) => KeyRange { start: :including(key), end: :including(key) }
+    :delete_range(range) => range
   }
 }
 
 fn Store.after(self, writes: [Change<Int, Int>]) -> Store {
   var rows = @rows
   for write in writes {
-    rows.retain(row => rank(row.0, @sorting) != rank(key_of(write), @sorting))
+    rows.retain(row => not is_within(row.0, range_of(write), @sorting))
     if write is :put(key, value) { rows.push((key, value)) }
   }
 
   Store { sorting: @sorting, rows: rows.sorted_by(row => rank(row.0, @sorting)) }
 }
 
+// An entry of a change set, by its first and last places. A deletion has no `put`.
+data Stretch { first: Int, last: Int, put: (Int, Int)? }
+
+fn stretch_of(change: Change<Int, Int>, sorting: Sorting) -> Stretch {
+  (first, last) = places_of(range_of(change), sorting)
+  Stretch { first, last, put: if change is :put(key, value) { (key, value) } else { none } }
+}
+
+// The change set that some writes come to. Each place gets its last write, and deleted places that
+// are side by side are one entry.
+fn net_stretches(writes: [Change<Int, Int>], sorting: Sorting) -> List<Stretch> {
+  written = writes.map(write => stretch_of(write, sorting))
+  var net = List<Stretch>()
+  for place in -far..=far {
+    put = (written.last_where(write => write.first <= place <= write.last) else continue).put
+    if put is none and edit net.last() is some(run) and run.put is none and run.last == place - 1 {
+      run.last = place
+    } else {
+      net.push(Stretch { first: place, last: place, put })
+    }
+  }
+
+  net
+}
+
+fn spellings_in(change: Change<Int, Int>) -> List<Int> {
+  range = range_of(change)
+  [range.start, range.end].filter_map(end => if end is :including(key) | :excluding(key) {
+    key
+  } else {
+    none
+  })
+}
+
 // Every savepoint is remembered, so that stale ones are tried too.
-data Issued { savepoint: Savepoint<Int, Int>, write_count: Int, is_open: Bool }
+data Issued {
+  savepoint: Savepoint<Int, Int>,
+  write_count: Int,
+  changes: List<Change<Int, Int>>,
+  is_open: Bool,
+}
 
 data SmallBound { key: SmallKey?, is_included: Bool }
 
 fn SmallBound.bound(self) -> Bound<Int> {
   key = @key else return :unbounded
   if @is_included { :including(key) } else { :excluding(key) }
+}
+
+fn range_between(start: SmallBound, end: SmallBound) -> KeyRange<Int> {
+  KeyRange { start: start.bound(), end: end.bound() }
 }
 
 // A scan that gives some pages, and then fails or gives one that's out of order.
@@ -90,6 +151,7 @@ data SourceDown {}
 type Step =
   | put(SmallKey)
   | delete(SmallKey)
+  | delete_range(SmallBound, SmallBound)
   | savepoint
   | rollback(u8)
   | release(u8)
@@ -143,14 +205,25 @@ fn Trial.take_step(edit self, step: Step, value: Int) {
       @edits.delete(key)
       @writes.push(:delete(key))
     }
+    :delete_range(start, end) => {
+      range = range_between(start, end)
+      @edits.delete_range(range)
+      if not is_empty(range, @source.sorting) { @writes.push(:delete_range(range)) }
+    }
     :savepoint => {
       savepoint = @edits.savepoint()
-      @issued.push(Issued { savepoint, write_count: @writes.size, is_open: true })
+      @issued.push(Issued {
+        savepoint,
+        write_count: @writes.size,
+        changes: @edits.changes(),
+        is_open: true,
+      })
     }
     :rollback(back) => {
       at = @counting_back(back) else return
       if @issued[at].is_open {
         @edits.rollback(@issued[at].savepoint)
+        expect @edits.changes() == @issued[at].changes
         @writes.truncate(@issued[at].write_count)
         @close_from(at + 1)
       } else {
@@ -189,7 +262,7 @@ fn Trial.take_step(edit self, step: Step, value: Int) {
       @close_from(0)
     }
     :new_cursor(start, end) => {
-      @unvisited = KeyRange { start: start.bound(), end: end.bound() }
+      @unvisited = range_between(start, end)
       @cursor = Cursor.new(@unvisited)
     }
     :advance_cursor => @advance(none)
@@ -229,6 +302,7 @@ fn Trial.may_restart_cursor(self, step: Step) -> Bool {
   match step {
     :savepoint | :release(_) | :advance_cursor | :advance_with(_) => false
     :rollback(back) => @counting_back(back) is some(at) and @issued[at].is_open
+    :delete_range(start, end) => not is_empty(range_between(start, end), @source.sorting)
     else => true
   }
 }
@@ -249,7 +323,19 @@ fn Trial.close_from(edit self, first: Int) {
 fn Trial.expect_agreement(self) {
   outcome = @source.after(@writes)
   for key in 0..key_count {
-    expect @edits.get(key, k => @source.get(k)) == outcome.get(key)
+    last = @writes.last_where(write => is_within(key, range_of(write), @source.sorting))
+    expect outcome.get(key) == @edits.get(key, k => {
+      expect last is none
+      @source.get(k)
+    })
+
+    pending = @edits.pending_change(key)
+    if last is some(:delete(_) | :delete_range(_)) {
+      expect pending is some(:delete(spelled))
+        and rank(spelled, @source.sorting) == rank(key, @source.sorting)
+    } else {
+      expect pending == last
+    }
   }
 
   expect @edits.entries(range => @source.scan(range, @paging)) == outcome.rows
@@ -259,9 +345,24 @@ fn Trial.expect_agreement(self) {
   expect @edits.has_changes() == not @writes.is_empty()
 
   changes = @edits.changes()
-  expect @source.after(changes) == outcome
-  written = Set.of(@writes.map(write => rank(key_of(write), @source.sorting)))
-  expect changes.map(change => rank(key_of(change), @source.sorting)) == written.keys().sorted()
+  expect @source.after(changes) == outcome and @source.after(changes.reversed()) == outcome
+  @expect_net_changes(changes)
+}
+
+fn Trial.expect_net_changes(self, changes: [Change<Int, Int>]) {
+  sorting = @source.sorting
+  expect changes.map(change => stretch_of(change, sorting)) == net_stretches(@writes, sorting)
+  for change in changes {
+    stretch = stretch_of(change, sorting)
+    is_one_key = stretch.first == stretch.last and stretch.first % 2 == 0
+    expect is_one_key == (change is not :delete_range(_))
+    if change is :delete(key) {
+      last = @writes.last_where(write => is_within(key, range_of(write), sorting))
+      expect last is some(write) and spellings_in(write).first() == key
+    }
+
+    for key in spellings_in(change) { expect @writes.any(write => spellings_in(write).has(key)) }
+  }
 }
 
 test "an overlay agrees with the model" (
@@ -280,6 +381,22 @@ test "an overlay agrees with the model through long transactions" {
   var trial = Trial.new(each(Sorting.all), [1, 2, 3, 6, 8, 11], paging)
   trial.run(List.filled_by(150, _ => random_step(edit rng)))
   trial.run([:commit])
+}
+
+// Nor do their ranges often meet, since a wide one soon covers all the others.
+test "an overlay agrees with the model through long transactions with short ranges" {
+  var rng = random.new(u64(each(0..10)))
+  paging = Paging { size: 1 + rng.below(4), ignores_end: rng.below(2) == 0 }
+  var trial = Trial.new(each(Sorting.all), [0, 1, 2, 3, 5, 6, 7, 8, 11], paging)
+  for _ in 0..4 {
+    trial.run(List.filled_by(40, _ => match rng.below(8) {
+      0..=1 => random_short_range(edit rng)
+      2 => :advance_with(Fault { good_pages: rng.below(2), is_out_of_order: rng.below(2) == 0 })
+      else => random_step(edit rng)
+    }))
+
+    trial.run([:discard])
+  }
 }
 
 // Nor do they often end a transaction while a cursor is partway through a page.
@@ -339,6 +456,14 @@ fn random_step(edit rng: random.Rng) -> Step {
     10 => :new_cursor(random_bound(edit rng), random_bound(edit rng))
     else => :advance_cursor
   }
+}
+
+fn random_short_range(edit rng: random.Rng) -> Step {
+  key = rng.below(key_count)
+  :delete_range(
+    SmallBound { key, is_included: rng.below(2) == 0 },
+    SmallBound { key: SmallKey.of(key + rng.below(7) - 3), is_included: rng.below(2) == 0 },
+  )
 }
 
 fn random_bound(edit rng: random.Rng) -> SmallBound {
