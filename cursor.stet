@@ -84,8 +84,8 @@ pub fn Cursor.next<K: Owned + Copy, V: Owned + Copy, E>(
   }
 
   // It stops at the first key past the range's end, even if that one is deleted.
-  claim before ReadAhead<K, V>.merge_next(_, _, range) {
-    (old self).may_look_from(range.start, overlay.order)
+  claim before Overlay<K, V>.first_change_from(_, start) {
+    (old self).may_look_from(start, overlay.order)
   }
 
   // So does a step that goes on after this one has failed.
@@ -102,8 +102,11 @@ pub fn Cursor.next<K: Owned + Copy, V: Owned + Copy, E>(
   // These only go back into the cursor along with an entry, since a later rollback may bring back
   // the deleted keys that they skip. A retry skips them too, so it's only good for its revision.
   var rest = copy @rest, ahead = replace(edit @ahead, ReadAhead {})
-  if @retry is some(retry) and retry.revision == overlay.revision { rest.start = retry.start }
+  if @retry.take() is some(retry) and retry.revision == overlay.revision {
+    rest.start = retry.start
+  }
 
+  var has_passed_range = false
   loop {
     invariant every source: Source<K, V> {
       if (old self).reads(source, overlay, scan) {
@@ -112,13 +115,20 @@ pub fn Cursor.next<K: Owned + Copy, V: Owned + Copy, E>(
       }
     }
 
-    if ahead.entries.is_empty() and not ahead.is_complete {
+    change = overlay.first_change_from(rest.start)
+    if ahead.entries.is_empty()
+        and not ahead.is_complete
+        and not is_inside_range(rest.start, change, has_passed_range, overlay.order) {
       @retry = Retry { start: rest.start, revision: overlay.revision }
       ahead = ReadAhead.of(scan(rest), rest.start, overlay.order)
       @retry = none
     }
 
-    next = try ahead.merge_next(overlay, rest)
+    next = try ahead.merge_next(change, overlay.order)
+    prove every source: Source<K, V> {
+      if (old self).reads(source, overlay, scan) { overlay.merges_first(next, rest, source) }
+    }
+
     match take next {
       :put(key, value) => {
         if overlay.order.has_passed(key, rest.end) { return none }
@@ -133,9 +143,30 @@ pub fn Cursor.next<K: Owned + Copy, V: Owned + Copy, E>(
       :delete_range(range) => {
         rest.start = try range.end.opposite()
         if overlay.order.is_empty(rest) { return none }
+        has_passed_range = true
       }
     }
   }
+}
+
+fn Overlay.first_change_from(self, start: Bound<K>) -> read Change<K, V>? {
+  from self
+
+  @pending.first_from(start.as_start(), @order)
+}
+
+// Whether a step that has got to `start` is in a deleted range, or at a put that split one, so that
+// the source has nothing to show before the next change. That's also so where a cursor starts at a
+// written key, but skipping that scan would change the scans of an overlay that has no ranges.
+fn is_inside_range<K: Owned, V: Owned>(
+  start: Bound<K>,
+  next: Change<K, V>?,
+  has_passed_range: Bool,
+  order: KeyOrder<K>,
+) -> Bool {
+  next is some(change)
+    and (has_passed_range or change is :delete_range(_))
+    and not order.is_lower(start.as_start(), change.low())
 }
 
 // Whether the last step was in an overlay's current transaction, so the source is still the same.
@@ -181,24 +212,12 @@ fn ReadAhead.of(take page: List<(K, V)>, start: Bound<K>, order: KeyOrder<K>) ->
 // the entries that it covers, which are dropped.
 fn ReadAhead.merge_next<K: Owned + Copy, V: Owned + Copy>(
   edit self,
-  overlay: Overlay<K, V>,
-  rest: KeyRange<K>,
+  pending: Change<K, V>?,
+  order: KeyOrder<K>,
 ) -> Change<K, V>? {
-  proved require @is_complete or not @entries.is_empty()
   claim @entries.size <= old @entries.size
-  claim every source: Source<K, V> {
-    if overlay.has_valid_order() and (old self).is_at(rest, source, overlay.order) {
-      match result {
-        some(next) => overlay.merges_first(next, rest, source)
-          and next is :put(key, _) | :delete(key)
-          and @is_at(KeyRange { start: :excluding(key), end: rest.end }, source, overlay.order)
-        none => overlay.shows_first(none, rest, source)
-      }
-    }
-  }
 
-  order = overlay.order
-  if overlay.pending.first_from(rest.start.as_start(), order) is some(change)
+  if pending is some(change)
       and not (@entries.last() is some(first) and order.is_lower(:below(first.0), change.low())) {
     while @entries.last() is some(stored) and order.is_lower(:below(stored.0), change.high()) {
       _ = @entries.pop()

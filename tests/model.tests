@@ -338,15 +338,36 @@ fn Trial.expect_agreement(self) {
     }
   }
 
-  expect @edits.entries(range => @source.scan(range, @paging)) == outcome.rows
-  in_range = @edits.entries(@unvisited, range => @source.scan(range, @paging))
-  expect in_range == outcome.rows_in(@unvisited)
+  expect @entries_in(KeyRange {}) == outcome.rows
+  expect @entries_in(@unvisited) == outcome.rows_in(@unvisited)
   for each in @issued { expect @edits.is_open(each.savepoint) == each.is_open }
   expect @edits.has_changes() == not @writes.is_empty()
 
   changes = @edits.changes()
   expect @source.after(changes) == outcome and @source.after(changes.reversed()) == outcome
   @expect_net_changes(changes)
+}
+
+// No row is read twice, and at most one page begins in each deleted range. With the scan that
+// starts after that range, passing it takes at most two.
+fn Trial.entries_in(self, range: KeyRange<Int>) -> List<(Int, Int)> {
+  var pages = List<List<(Int, Int)>>()
+  entries = @edits.entries(range, rest => {
+    page = @source.scan(rest, @paging)
+    pages.push(page)
+    page
+  })
+
+  rows = pages.flat_map(page => page)
+  expect Set.of(rows).size == rows.size
+  for write in @writes {
+    :delete_range(hidden) = write else continue
+    expect pages.count(
+      page => page.first() is some(row) and is_within(row.0, hidden, @source.sorting)
+    ) <= 1
+  }
+
+  entries
 }
 
 fn Trial.expect_net_changes(self, changes: [Change<Int, Int>]) {

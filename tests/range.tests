@@ -1,7 +1,7 @@
 // Ranges are written here as they are on paper: a square bracket includes an end, a round one
 // excludes it, and * is an open end.
 
-import overlay { Bound, Change, Cursor, KeyRange, Overlay, ascending }
+import overlay { Bound, Change, Cursor, KeyRange, Overlay, Savepoint, ascending }
 
 type Edits = Overlay<Int, Int>
 
@@ -119,4 +119,104 @@ test "a cursor sees the ranges that are deleted and rolled back ahead of it" {
   edits.delete_range(range("(5, 9)"))
   expect cursor.next(edits, rest => scan(rest, page_size)) == (9, 90)
   expect cursor.next(edits, rest => scan(rest, page_size)) is none
+}
+
+data Walk { edits: Edits, start: Savepoint<Int, Int>, cursor: Cursor<Int, Int> = Cursor.new() }
+
+// [1, 6] is deleted after `start`. The cursor's first step has passed it, and failed on the page
+// that holds 7.
+fn failed_walk() -> Walk {
+  var edits = Edits.new(ascending)
+  start = edits.savepoint()
+  edits.delete_range(range("[1, 6]"))
+  var walk = Walk { edits, start }
+  expect walk.cursor.next(walk.edits, rest => {
+    page = scan(rest)
+    if page.has((7, 70)) { fail SourceDown {} }
+    page
+  }) fails SourceDown {}
+
+  walk
+}
+
+test "a step that failed after a range goes on from there, even if an empty one is deleted" {
+  var walk = failed_walk(), scans = 0
+  if each(false, true) { walk.edits.delete_range(range("[4, 4)")) }
+  entry = walk.cursor.next(walk.edits, rest => {
+    scans += 1
+    scan(rest)
+  })
+
+  expect entry == (7, 70) and scans == 1
+}
+
+test "a rollback brings back a range that a failed step had passed" {
+  var walk = failed_walk()
+  walk.edits.rollback(walk.start)
+  expect walk.cursor.next(walk.edits, scan) == (1, 10)
+}
+
+test "a put in a range that a failed step had passed is seen" {
+  var walk = failed_walk()
+  walk.edits.put(3, 33)
+  expect walk.cursor.next(walk.edits, scan) == (3, 33)
+}
+
+test "a range that's deleted after a failed step is passed too" {
+  var walk = failed_walk()
+  walk.edits.delete_range(range("[7, 8]"))
+  expect walk.cursor.next(walk.edits, scan) == (9, 90)
+}
+
+// A source that has the keys 0 to 999,999,999, each with the value 1, and counts its scans.
+data Billion { scans: Int = 0 }
+
+fn Billion.scan(edit self, rest: KeyRange<Int>) -> List<(Int, Int)> {
+  @scans += 1
+  first = match rest.start {
+    :unbounded => 0
+    :including(key) => key
+    :excluding(key) => key + 1
+  }
+
+  List.filled_by((1_000_000_000 - first).clamp(0, 100), n => (first + n, 1))
+}
+
+test "iteration doesn't read through a range, however many keys have been put in it" {
+  var edits = deleting(["[0, 999999998)"]), source = Billion {}
+  puts = List.filled_by(1000, n => (1000 * (n + 1), 2))
+  for (key, value) in puts { edits.put(key, value) }
+  expect edits.entries(rest => source.scan(rest)) == puts + [(999_999_998, 1), (999_999_999, 1)]
+  expect source.scans <= 3 and edits.changes().size == 2001
+}
+
+test "many small ranges cost no extra scans" {
+  var edits = Edits.new(ascending), source = Billion {}
+  for n in 0..1000 { edits.delete_range(range("[{10 * n + 1}, {10 * n + 3})")) }
+  expect edits.entries(range("[0, 9999]"), rest => source.scan(rest)).size == 8000
+  expect source.scans <= 101
+}
+
+test "entries can be taken off the front of a queue, each with a new cursor" {
+  var edits = Edits.new(ascending), source = Billion {}
+  for expected in 0..20_000 {
+    (key, _) = try Cursor<Int, Int>.new().next(edits, rest => source.scan(rest))
+    expect key == expected
+    edits.delete_range(KeyRange { end: :including(key) })
+  }
+
+  expect source.scans <= 40_000 and edits.changes() == [deleted("(*, 19999]")]
+}
+
+test "the source isn't read if a deleted range reaches the end of the cursor's" {
+  var source = Billion {}
+  edits = deleting([each("[2, 6]", "(1, 7)", "(*, *)")])
+  expect edits.entries(range("[2, 6]"), rest => source.scan(rest)) == [] and source.scans == 0
+}
+
+test "an overlay with no ranges still scans from a start that it has written" {
+  var edits = Edits.new(ascending), source = Billion {}
+  edits.put(5, 55)
+  expect Cursor<Int, Int>.new(range("[5, *)")).next(edits, rest => source.scan(rest)) == (5, 55)
+  expect source.scans == 1
 }
