@@ -68,14 +68,35 @@ internal fn Change.joined_with<K: Owned + Copy, V: Owned>(
   deletion_of<K, V>(KeyRange { start, end }, order)
 }
 
+// A search asks these three of every node on its path. Each deals with single keys first, since
+// working out their cuts made overlays with no ranges up to twice as slow.
+
 // Whether this can come before another change in a change set. Two deletions need a gap between
 // them, since they'd be one entry if they met.
-internal fn Change.precedes(self, other: Change<K, V>, order: KeyOrder<K>) -> Bool {
+internal inline fn Change.precedes(self, other: Change<K, V>, order: KeyOrder<K>) -> Bool {
+  if self is :put(key, _) | :delete(key) and other is :put(later, _) | :delete(later) {
+    return order.is_before(key, later)
+  }
+
   if self is :put(_, _) or other is :put(_, _) {
     not order.is_lower(other.low(), @high())
   } else {
     order.is_lower(@high(), other.low())
   }
+}
+
+internal inline fn Change.starts_after(self, cut: Cut<K>, order: KeyOrder<K>) -> Bool {
+  claim result == order.is_lower(cut, @low())
+
+  if self is :put(key, _) | :delete(key) { return order.is_lower(cut, :below(key)) }
+  order.is_lower(cut, @low())
+}
+
+internal inline fn Change.ends_after(self, cut: Cut<K>, order: KeyOrder<K>) -> Bool {
+  claim result == order.is_lower(cut, @high())
+
+  if self is :put(key, _) | :delete(key) { return order.is_lower(cut, :above(key)) }
+  order.is_lower(cut, @high())
 }
 
 // The claims are written in terms of these definitions, which are never compiled.

@@ -102,8 +102,9 @@ pub fn Cursor.next<K: Owned + Copy, V: Owned + Copy, E>(
   // These only go back into the cursor along with an entry, since a later rollback may bring back
   // the deleted keys that they skip. A retry skips them too, so it's only good for its revision.
   var rest = copy @rest, ahead = replace(edit @ahead, ReadAhead {})
-  if @retry.take() is some(retry) and retry.revision == overlay.revision {
-    rest.start = retry.start
+  if @retry is some(retry) {
+    if retry.revision == overlay.revision { rest.start = retry.start }
+    @retry = none
   }
 
   var has_passed_range = false
@@ -149,7 +150,7 @@ pub fn Cursor.next<K: Owned + Copy, V: Owned + Copy, E>(
   }
 }
 
-fn Overlay.first_change_from(self, start: Bound<K>) -> read Change<K, V>? {
+inline fn Overlay.first_change_from(self, start: Bound<K>) -> read Change<K, V>? {
   from self
 
   @pending.first_from(start.as_start(), @order)
@@ -166,7 +167,7 @@ fn is_inside_range<K: Owned, V: Owned>(
 ) -> Bool {
   next is some(change)
     and (has_passed_range or change is :delete_range(_))
-    and not order.is_lower(start.as_start(), change.low())
+    and not change.starts_after(start.as_start(), order)
 }
 
 // Whether the last step was in an overlay's current transaction, so the source is still the same.
@@ -218,8 +219,8 @@ fn ReadAhead.merge_next<K: Owned + Copy, V: Owned + Copy>(
   claim @entries.size <= old @entries.size
 
   if pending is some(change)
-      and not (@entries.last() is some(first) and order.is_lower(:below(first.0), change.low())) {
-    while @entries.last() is some(stored) and order.is_lower(:below(stored.0), change.high()) {
+      and not (@entries.last() is some(first) and change.starts_after(:below(first.0), order)) {
+    while @entries.last() is some(stored) and change.ends_after(:below(stored.0), order) {
       _ = @entries.pop()
     }
 

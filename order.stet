@@ -94,12 +94,13 @@ internal fn Bound.opposite<K: Owned + Copy>(self) -> Bound<K>? {
   }
 }
 
-pub fn KeyOrder.is_lower(self, a: Cut<K>, b: Cut<K>) -> Bool {
+// Searches are faster with the usual cases first.
+pub inline fn KeyOrder.is_lower(self, a: Cut<K>, b: Cut<K>) -> Bool {
   match (a, b) {
-    (:top, _) | (_, :bottom) => false
-    (:bottom, _) | (_, :top) => true
     (:below(first), :above(second)) => not @is_before(second, first)
     (:below(first) | :above(first), :below(second) | :above(second)) => @is_before(first, second)
+    (:top, _) | (_, :bottom) => false
+    (:bottom, _) | (_, :top) => true
   }
 }
 

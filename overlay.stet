@@ -119,7 +119,7 @@ pub fn Overlay.get<K: Owned + Copy, V: Owned + Copy, E>(
     if lookup(key) returns stored { succeeds and identical(result, stored) } else { fails }
   }
 
-  change = @pending.get(:below(key), @order) else return lookup(key)
+  change = @pending.get(key, @order) else return lookup(key)
   some(try change.value())
 }
 
@@ -128,7 +128,7 @@ pub fn Overlay.get<K: Owned + Copy, V: Owned + Copy, E>(
 pub fn Overlay.pending_change(self, key: K) -> Change<K, V>? {
   claim if @has_valid_order() { identical(result, @change_of(key)) }
 
-  change = try @pending.get(:below(key), @order)
+  change = try @pending.get(key, @order)
   if change is :delete_range(_) { :delete(key) } else { change }
 }
 
@@ -181,19 +181,18 @@ fn Overlay.write(edit self, take change: Change<K, V>) {
 
   @revision += 1
   refused = @try_add(change) else return
-  if refused is :put(_, _) { @split_range_around(refused) } else { @merge_deletion(refused) }
+  if refused is :put(key, value) { @split_range(key, value) } else { @merge_deletion(refused) }
 }
 
 // Stores a put whose key is in a deleted range, and keeps what's left of that on each side.
-fn Overlay.split_range_around(edit self, take put: Change<K, V>) {
-  :delete_range(range) = @pending.get(put.low(), @order) else panic("only a range refuses a put")
-  :put(key, _) = put else panic("this is a put")
+fn Overlay.split_range(edit self, take key: K, take value: V) {
+  :delete_range(range) = @pending.get(key, @order) else panic("only a range refuses a put")
   pieces = [
     KeyRange { ..range, end: :excluding(key) },
     KeyRange { ..range, start: :excluding(key) },
   ]
-  @remove(put.start())
-  @add(put)
+  @remove(:including(key))
+  @add(:put(key, value))
   for piece in take pieces {
     if not @order.is_empty(piece) { @add(:delete_range(piece)) }
   }
@@ -214,7 +213,7 @@ fn Overlay.merge_deletion(edit self, take deletion: Change<K, V>) {
 // Every write edits the tree through these three, which log what they do while a savepoint is open.
 
 // Returns the change if the tree refuses it.
-fn Overlay.try_add(edit self, take change: Change<K, V>) -> Change<K, V>? {
+inline fn Overlay.try_add(edit self, take change: Change<K, V>) -> Change<K, V>? {
   start = if @marks.is_empty() { none } else { some(change.start()) }
   match take @pending.put(change, @order) {
     :added => if take start is some(added) { @undo_log.push(:remove(added)) }

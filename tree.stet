@@ -15,14 +15,14 @@ pub type Node<K: Owned, V: Owned> {
   height: Size,
 }
 
-// Returns the change that covers what comes just after a cut.
-pub fn Tree.get(self, cut: Cut<K>, order: KeyOrder<K>) -> read Change<K, V>? {
+// Returns the change that covers a key.
+pub fn Tree.get(self, key: K, order: KeyOrder<K>) -> read Change<K, V>? {
   from self
-  claim if @is_sorted(order) { identical(result, @find(cut, order)) }
+  claim if @is_sorted(order) { identical(result, @find(:below(key), order)) }
 
   :node(node) = self else return none
-  if order.is_lower(cut, node.change.low()) { return node.left.get(cut, order) }
-  if not order.is_lower(cut, node.change.high()) { return node.right.get(cut, order) }
+  if node.change.starts_after(:below(key), order) { return node.left.get(key, order) }
+  if not node.change.ends_after(:below(key), order) { return node.right.get(key, order) }
   node.change
 }
 
@@ -39,7 +39,7 @@ pub fn Tree.first_from(self, cut: Cut<K>, order: KeyOrder<K>) -> read Change<K, 
   }
 
   :node(node) = self else return none
-  if not order.is_lower(cut, node.change.high()) { return node.right.first_from(cut, order) }
+  if not node.change.ends_after(cut, order) { return node.right.first_from(cut, order) }
   node.left.first_from(cut, order) else node.change
 }
 
@@ -126,7 +126,7 @@ fn Node.can_be_replaced_by(self, change: Change<K, V>, order: KeyOrder<K>) -> Bo
   }
 }
 
-// Removes and returns the change that `get` would find.
+// Removes and returns the change that covers what comes just after a cut.
 pub fn Tree.remove(edit self, cut: Cut<K>, order: KeyOrder<K>) -> Change<K, V>? {
   spec was_sorted = (old self).is_sorted(order)
 
@@ -142,9 +142,9 @@ pub fn Tree.remove(edit self, cut: Cut<K>, order: KeyOrder<K>) -> Change<K, V>? 
   }
 
   :node(node) = edit self else return none
-  removed = if order.is_lower(cut, node.change.low()) {
+  removed = if node.change.starts_after(cut, order) {
     node.left.remove(cut, order)
-  } else if not order.is_lower(cut, node.change.high()) {
+  } else if not node.change.ends_after(cut, order) {
     node.right.remove(cut, order)
   } else if node.right.pop_first() is some(next) {
     some(replace(edit node.change, next))

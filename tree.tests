@@ -12,9 +12,7 @@ fn balanced_height(tree: Tree<Int, Int>) -> Int {
 
 fn expect_holds(tree: Tree<Int, Int>, model: Map<Int, Int>) {
   _ = balanced_height(tree)
-  for key, value in model {
-    expect tree.get(:below(key), by_number()) == :put(key, value)
-  }
+  for key, value in model { expect tree.get(key, by_number()) == :put(key, value) }
 
   var changes = List<Change<Int, Int>>()
   tree.move_to(edit changes)
@@ -52,7 +50,7 @@ test "rising, falling and scattered keys all make a balanced tree" {
   }
 
   expect_holds(tree, model)
-  expect tree.get(:below(1009), by_number()) is none
+  expect tree.get(1009, by_number()) is none
 }
 
 test "a large tree stays balanced as its keys are removed in any order" {
