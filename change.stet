@@ -10,6 +10,13 @@ internal fn deletion_of<K: Owned + Copy, V: Owned>(
   take range: KeyRange<K>,
   order: KeyOrder<K>,
 ) -> Change<K, V> {
+  claim result is not :put(_, _)
+  claim if order.is_valid() and not order.is_empty(old range) {
+    result.is_well_formed(order) and every cut: Cut<K> {
+      result.holds(cut, order) == Change<K, V>.delete_range(old range).holds(cut, order)
+    }
+  }
+
   if range.start is :including(first)
       and range.end is :including(last)
       and not order.is_before(first, last) {
@@ -63,6 +70,28 @@ internal fn Change.joined_with<K: Owned + Copy, V: Owned>(
   other: Change<K, V>,
   order: KeyOrder<K>,
 ) -> Change<K, V> {
+  spec can_join = order.is_valid()
+    and @is_well_formed(order)
+    and other.is_well_formed(order)
+    and self is not :put(_, _)
+    and other.clashes_with(self, order)
+
+  claim result is not :put(_, _)
+  claim if can_join { result.is_well_formed(order) }
+  claim if can_join {
+    every cut: Cut<K> {
+      result.holds(cut, order) == (@holds(cut, order) or other.holds(cut, order))
+    }
+  }
+
+  claim if can_join {
+    if self is :delete_range(_) or other is :delete_range(_) {
+      result is :delete_range(_)
+    } else {
+      identical(result, self)
+    }
+  }
+
   start = if order.is_lower(other.low(), @low()) { other.start() } else { @start() }
   end = if order.is_lower(@high(), other.high()) { other.end() } else { @end() }
   deletion_of<K, V>(KeyRange { start, end }, order)
@@ -74,6 +103,8 @@ internal fn Change.joined_with<K: Owned + Copy, V: Owned>(
 // Whether this can come before another change in a change set. Two deletions need a gap between
 // them, since they'd be one entry if they met.
 internal inline fn Change.precedes(self, other: Change<K, V>, order: KeyOrder<K>) -> Bool {
+  claim result == @goes_before(other, order)
+
   if self is :put(key, _) | :delete(key) and other is :put(later, _) | :delete(later) {
     return order.is_before(key, later)
   }
@@ -101,8 +132,21 @@ internal inline fn Change.ends_after(self, cut: Cut<K>, order: KeyOrder<K>) -> B
 
 // The claims are written in terms of these definitions, which are never compiled.
 
+// Whether this ends before another change starts, and they aren't two deletions that meet.
+internal spec fn Change.goes_before(self, other: Change<K, V>, order: KeyOrder<K>) -> Bool {
+  opaque
+
+  if self is :put(_, _) or other is :put(_, _) {
+    not order.is_lower(other.low(), @high())
+  } else {
+    order.is_lower(@high(), other.low())
+  }
+}
+
 // Whether this can be in a change set, where no range is empty or runs from a key to itself.
 internal spec fn Change.is_well_formed(self, order: KeyOrder<K>) -> Bool {
+  opaque
+
   :delete_range(range) = self else return true
   not order.is_empty(range)
     and not (range.start is :including(first)
@@ -112,11 +156,13 @@ internal spec fn Change.is_well_formed(self, order: KeyOrder<K>) -> Bool {
 
 // Whether two changes can't both be in a change set.
 internal spec fn Change.clashes_with(self, other: Change<K, V>, order: KeyOrder<K>) -> Bool {
-  not @precedes(other, order) and not other.precedes(self, order)
+  not @goes_before(other, order) and not other.goes_before(self, order)
 }
 
 // Whether this covers what comes just after a cut.
 internal spec fn Change.holds(self, cut: Cut<K>, order: KeyOrder<K>) -> Bool {
+  opaque
+
   not order.is_lower(cut, @low()) and order.is_lower(cut, @high())
 }
 
@@ -148,6 +194,74 @@ pub spec fn is_in_key_order<K: Owned, V: Owned>(
   order: KeyOrder<K>,
 ) -> Bool {
   every later in 0..changes.size {
-    every earlier in 0..later { changes[earlier].precedes(changes[later], order) }
+    every earlier in 0..later { changes[earlier].goes_before(changes[later], order) }
+  }
+}
+
+// The prover uses these lemmas wherever they fit, so it seldom has to look inside a change.
+
+pub proof fn order_is_transitive<K: Owned, V: Owned>(
+  a: Change<K, V>,
+  b: Change<K, V>,
+  c: Change<K, V>,
+  order: KeyOrder<K>,
+) {
+  require order.is_valid(),
+    b.is_well_formed(order),
+    a.goes_before(b, order),
+    b.goes_before(c, order)
+
+  about a.goes_before(b, order), b.goes_before(c, order)
+  claim a.goes_before(c, order) and not identical(a, b)
+}
+
+pub proof fn holds_its_start<K: Owned, V: Owned>(change: Change<K, V>, order: KeyOrder<K>) {
+  require order.is_valid(), change.is_well_formed(order)
+  claim change.holds(change.low(), order) and not change.goes_before(change, order)
+}
+
+pub proof fn ordered_are_apart<K: Owned, V: Owned>(
+  a: Change<K, V>,
+  b: Change<K, V>,
+  cut: Cut<K>,
+  order: KeyOrder<K>,
+) {
+  require order.is_valid(), a.goes_before(b, order)
+
+  about a.goes_before(b, order), a.holds(cut, order)
+  claim not (a.holds(cut, order) and b.holds(cut, order))
+}
+
+pub proof fn covers_what_it_holds<K: Owned, V: Owned>(
+  change: Change<K, V>,
+  key: K,
+  order: KeyOrder<K>,
+) {
+  about change.covers(key, order)
+  claim change.covers(key, order) == change.holds(:below(key), order)
+}
+
+// Two single keys only clash if they tie. Then one can stand in the other's place, unless that has
+// a deletion meet another.
+pub proof fn ties_are_placed_alike<K: Owned, V: Owned>(
+  a: Change<K, V>,
+  b: Change<K, V>,
+  order: KeyOrder<K>,
+) {
+  require order.is_valid(),
+    a is not :delete_range(_),
+    b is not :delete_range(_),
+    a.clashes_with(b, order)
+  claim every cut: Cut<K> { a.holds(cut, order) == b.holds(cut, order) }
+  claim every other: Change<K, V> {
+    if a is :delete(_)
+        or b is :put(_, _)
+        or other is not :delete_range(_)
+        or not other.clashes_with(b, order) {
+      if other.is_well_formed(order) {
+        (not other.goes_before(a, order) or other.goes_before(b, order))
+          and (not a.goes_before(other, order) or b.goes_before(other, order))
+      }
+    }
   }
 }

@@ -3,7 +3,7 @@
 //
 // The library's SortedMap would do, except that it can't take its order from a function.
 
-import ./change { Change, is_in_key_order, last_write }
+import ./change { Change, holds_its_start, is_in_key_order, last_write, ties_are_placed_alike }
 import ./order { Cut, KeyOrder }
 
 pub type Tree<K: Owned, V: Owned> = empty | node(Node<K, V>)
@@ -33,7 +33,7 @@ pub fn Tree.first_from(self, cut: Cut<K>, order: KeyOrder<K>) -> read Change<K, 
   claim if @is_sorted(order) {
     every each: Change<K, V> {
       if @has(each) and order.is_lower(cut, each.high()) {
-        result is some(first) and (identical(first, each) or first.precedes(each, order))
+        result is some(first) and (identical(first, each) or first.goes_before(each, order))
       }
     }
   }
@@ -78,11 +78,7 @@ pub fn Tree.put(edit self, take change: Change<K, V>, order: KeyOrder<K>) -> Pla
         and previous.clashes_with(old change, order)
         and previous is not :delete_range(_)
         and old change is not :delete_range(_)
-      :refused(_) => any each: Change<K, V> {
-        (old self).has(each)
-          and each.clashes_with(old change, order)
-          and (each is :delete_range(_) or old change is :delete_range(_))
-      }
+      :refused(_) => (old self).has_range_clash(old change, order)
     }
   }
 
@@ -94,6 +90,21 @@ pub fn Tree.put(edit self, take change: Change<K, V>, order: KeyOrder<K>) -> Pla
             and not (result is :replaced(previous) and identical(each, previous))))
     }
   }
+
+  claim if is_in_order and result is not :refused(_) {
+    every cut: Cut<K> {
+      identical(
+        @find(cut, order),
+        if (old change).holds(cut, order) { some(old change) } else { (old self).find(cut, order) },
+      )
+    }
+  } by {
+    finds_each(old self, order)
+    finds_each(self, order)
+    if result is :replaced(previous) { ties_are_placed_alike(previous, old change, order) }
+  }
+
+  claim @count() == (old self).count() + if result is :added { 1 } else { 0 }
 
   :node(node) = edit self else {
     self = :node(Node { change, left: :empty, right: :empty, height: 1 })
@@ -117,6 +128,27 @@ pub fn Tree.put(edit self, take change: Change<K, V>, order: KeyOrder<K>) -> Pla
 // Whether a change that clashes with this node's is for just the same key, and clashes with no
 // other.
 fn Node.can_be_replaced_by(self, change: Change<K, V>, order: KeyOrder<K>) -> Bool {
+  spec was = Tree<K, V>.node(self)
+  spec is_in_order =
+    was.is_sorted(order) and change.is_well_formed(order) and @change.clashes_with(change, order)
+
+  claim if result {
+    @change is not :delete_range(_) and change is not :delete_range(_)
+  }
+
+  claim if is_in_order and result {
+    every each: Change<K, V> {
+      (if @left.has(each) { each.goes_before(change, order) })
+        and if @right.has(each) { change.goes_before(each, order) }
+    }
+  }
+
+  claim if is_in_order and not result { was.has_range_clash(change, order) }
+
+  proof if is_in_order and @change is not :delete_range(_) and change is not :delete_range(_) {
+    ties_are_placed_alike(@change, change, order)
+  }
+
   match (@change, change) {
     (:delete_range(_), _) | (_, :delete_range(_)) => false
     (_, :put(_, _)) | (:delete(_), _) => true
@@ -141,6 +173,24 @@ pub fn Tree.remove(edit self, cut: Cut<K>, order: KeyOrder<K>) -> Change<K, V>? 
     }
   }
 
+  claim if was_sorted {
+    every other: Cut<K> {
+      identical(
+        @find(other, order),
+        if (old self).find(other, order) is some(each) and not each.holds(cut, order) {
+          some(each)
+        } else {
+          none
+        },
+      )
+    }
+  } by {
+    finds_each(old self, order)
+    finds_each(self, order)
+  }
+
+  claim @count() == (old self).count() - if result is none { 0 } else { 1 }
+
   :node(node) = edit self else return none
   removed = if node.change.starts_after(cut, order) {
     node.left.remove(cut, order)
@@ -159,7 +209,7 @@ pub fn Tree.remove(edit self, cut: Cut<K>, order: KeyOrder<K>) -> Change<K, V>? 
 
 fn Tree.pop_first(edit self) -> Change<K, V>? {
   claim (result is none) == (old self is :empty)
-  claim if result is none { self is :empty }
+  claim if result is none { self is :empty } else { @count() == (old self).count() - 1 }
   claim if (old self).is_balanced() { @is_balanced() and 0 <= (old self).height() - @height() <= 1 }
   claim if result is some(first) {
     every each: Change<K, V> {
@@ -170,7 +220,7 @@ fn Tree.pop_first(edit self) -> Change<K, V>? {
   claim every order: KeyOrder<K> {
     if (old self).is_sorted(order) and result is some(first) {
       @is_sorted(order) and every each: Change<K, V> {
-        if @has(each) { first.precedes(each, order) }
+        if @has(each) { first.goes_before(each, order) }
       }
     }
   }
@@ -273,9 +323,21 @@ pub spec fn Tree.has_room_for(self, change: Change<K, V>, order: KeyOrder<K>) ->
   }
 }
 
+// Whether a change clashes with one of these, and either of the two is a range.
+pub spec fn Tree.has_range_clash(self, change: Change<K, V>, order: KeyOrder<K>) -> Bool {
+  any each: Change<K, V> {
+    @has(each)
+      and each.clashes_with(change, order)
+      and (each is :delete_range(_) or change is :delete_range(_))
+  }
+}
+
 // The change that covers what comes just after a cut, found by looking at every node.
 pub spec fn Tree.find(self, cut: Cut<K>, order: KeyOrder<K>) -> Change<K, V>? {
   claim if result is some(change) { @has(change) and change.holds(cut, order) }
+  claim if result is none {
+    every each: Change<K, V> { not (@has(each) and each.holds(cut, order)) }
+  }
 
   :node(node) = self else return none
   if node.left.find(cut, order) is some(change) { return change }
@@ -288,20 +350,30 @@ pub spec fn Tree.list(self) -> [Change<K, V>] {
   node.left.list() + [node.change] + node.right.list()
 }
 
+pub spec fn Tree.count(self) -> Int {
+  claim result == @list().size
+
+  :node(node) = self else return 0
+  node.left.count() + 1 + node.right.count()
+}
+
 // Whether the order is valid, and the tree is a search tree by it.
 pub spec fn Tree.is_sorted(self, order: KeyOrder<K>) -> Bool {
   claim if result { order.is_valid() }
   claim if result and self is :node(node) { @has(node.change) }
+  claim every each: Change<K, V> {
+    if result and @has(each) { each.is_well_formed(order) }
+  }
 
   :node(node) = self else return order.is_valid()
   node.change.is_well_formed(order)
     and node.left.is_sorted(order)
     and node.right.is_sorted(order)
     and (every each: Change<K, V> {
-      if node.left.has(each) { each.precedes(node.change, order) }
+      if node.left.has(each) { each.goes_before(node.change, order) }
     })
     and (every each: Change<K, V> {
-      if node.right.has(each) { node.change.precedes(each, order) }
+      if node.right.has(each) { node.change.goes_before(each, order) }
     })
 }
 
@@ -319,6 +391,7 @@ spec fn Node.is_rearranged(self, before: Node<K, V>, order: KeyOrder<K>) -> Bool
   was = Tree<K, V>.node(before)
   now = Tree<K, V>.node(self)
   (every each: Change<K, V> { now.has(each) == was.has(each) })
+    and now.count() == was.count()
     and (now.is_sorted(order) or not was.is_sorted(order))
 }
 
@@ -340,6 +413,19 @@ pub proof fn balanced_is_shallow<K: Owned, V: Owned>(tree: Tree<K, V>) {
   }
 }
 
+// In a sorted tree, only one change covers what comes after a cut.
+pub proof fn finds_each<K: Owned, V: Owned>(tree: Tree<K, V>, order: KeyOrder<K>) {
+  require tree.is_sorted(order)
+  claim every each: Change<K, V>, cut: Cut<K> {
+    if tree.has(each) and each.holds(cut, order) { identical(tree.find(cut, order), some(each)) }
+  }
+
+  if tree is :node(node) {
+    finds_each(node.left, order)
+    finds_each(node.right, order)
+  }
+}
+
 // Two spellings of a key find the same change.
 pub proof fn ties_find_alike<K: Owned, V: Owned>(tree: Tree<K, V>, a: K, b: K, order: KeyOrder<K>) {
   require order.is_valid(), order.is_same(a, b)
@@ -355,6 +441,12 @@ pub proof fn ties_find_alike<K: Owned, V: Owned>(tree: Tree<K, V>, a: K, b: K, o
 pub proof fn list_matches<K: Owned, V: Owned>(tree: Tree<K, V>, order: KeyOrder<K>) {
   require tree.is_sorted(order)
   claim every change in tree.list() { tree.has(change) }
+  claim every each: Change<K, V> {
+    if tree.has(each) {
+      any change in tree.list() { identical(change, each) }
+    }
+  }
+
   claim is_in_key_order(tree.list(), order)
   claim every key: K {
     identical(last_write(tree.list(), key, order), tree.find(:below(key), order))
@@ -368,6 +460,55 @@ pub proof fn list_matches<K: Owned, V: Owned>(tree: Tree<K, V>, order: KeyOrder<
     } by {
       later_writes_win(node.left.list() + [node.change], node.right.list(), key, order)
       later_writes_win(node.left.list(), [node.change], key, order)
+    }
+  }
+}
+
+// Two sorted trees that find the same change at every cut have the same list, whatever their
+// shapes.
+pub proof fn same_finds_same_list<K: Owned, V: Owned>(
+  a: Tree<K, V>,
+  b: Tree<K, V>,
+  order: KeyOrder<K>,
+) {
+  require a.is_sorted(order), b.is_sorted(order)
+  require every cut: Cut<K> { identical(a.find(cut, order), b.find(cut, order)) }
+  claim identical(a.list(), b.list())
+
+  finds_each(a, order)
+  finds_each(b, order)
+  prove every each: Change<K, V> { a.has(each) == b.has(each) } by {
+    if a.has(each) or b.has(each) { holds_its_start(each, order) }
+  }
+
+  list_matches(a, order)
+  list_matches(b, order)
+  only_one_order(a.list(), b.list(), order)
+}
+
+spec fn are_all_in<K: Owned, V: Owned>(some_of: [Change<K, V>], all: [Change<K, V>]) -> Bool {
+  every wanted in some_of {
+    any each in all { identical(each, wanted) }
+  }
+}
+
+proof fn only_one_order<K: Owned, V: Owned>(
+  a: [Change<K, V>],
+  b: [Change<K, V>],
+  order: KeyOrder<K>,
+) {
+  require order.is_valid(), is_in_key_order(a, order), is_in_key_order(b, order)
+  require every each in a { each.is_well_formed(order) }
+  require are_all_in(a, b), are_all_in(b, a)
+  claim identical(a, b)
+
+  if a.last() is some(last) {
+    holds_its_start(last, order)
+    prove b.size > 0 and identical(b[b.size - 1], last)
+    only_one_order(a[..a.size - 1], b[..b.size - 1], order)
+  } else {
+    prove if b.size > 0 {
+      any each in a { identical(each, b[0]) }
     }
   }
 }
