@@ -178,6 +178,15 @@ internal spec fn for_key<K: Owned, V: Owned>(entry: Change<K, V>?, key: K) -> Ch
   if entry is some(:delete_range(_)) { :delete(key) } else { entry }
 }
 
+// Whether an entry is a write as it was made, or a range that a deletion has become part of.
+internal spec fn stands_for<K: Owned, V: Owned>(
+  entry: Change<K, V>?,
+  write: Change<K, V>?,
+) -> Bool {
+  identical(entry, write)
+    or (entry is some(:delete_range(_)) and write is some(:delete(_) | :delete_range(_)))
+}
+
 // The write that decides a key's value, if these are made one after another.
 pub spec fn last_write<K: Owned, V: Owned>(
   writes: [Change<K, V>],
@@ -230,6 +239,46 @@ pub proof fn ordered_are_apart<K: Owned, V: Owned>(
 
   about a.goes_before(b, order), a.holds(cut, order)
   claim not (a.holds(cut, order) and b.holds(cut, order))
+}
+
+// Each piece is what a range holds on one side of a key.
+pub proof fn pieces_make_up_range<K: Owned, V: Owned>(
+  range: KeyRange<K>,
+  key: K,
+  value: V,
+  order: KeyOrder<K>,
+) {
+  spec whole = Change<K, V>.delete_range(range)
+  spec put = Change<K, V>.put(key, value)
+  spec below = KeyRange<K> { start: range.start, end: :excluding(key) }
+  spec above = KeyRange<K> { start: :excluding(key), end: range.end }
+  spec first = Change<K, V>.delete_range(below)
+  spec last = Change<K, V>.delete_range(above)
+
+  require order.is_valid(), whole.holds(:below(key), order)
+
+  claim first.is_well_formed(order) == not order.is_empty(below)
+  claim last.is_well_formed(order) == not order.is_empty(above)
+  claim every cut: Cut<K> {
+    whole.holds(cut, order)
+        == (put.holds(cut, order) or first.holds(cut, order) or last.holds(cut, order))
+      and not (put.holds(cut, order) and (first.holds(cut, order) or last.holds(cut, order)))
+      and not (order.is_empty(below) and first.holds(cut, order))
+      and not (order.is_empty(above) and last.holds(cut, order))
+  }
+}
+
+// A put only clashes with a change that covers its key.
+pub proof fn put_clashes_inside<K: Owned, V: Owned>(
+  put: Change<K, V>,
+  other: Change<K, V>,
+  order: KeyOrder<K>,
+) {
+  require order.is_valid(), put is :put(_, _), put.clashes_with(other, order)
+  claim put.is_well_formed(order)
+  claim every cut: Cut<K> {
+    if put.holds(cut, order) { other.holds(cut, order) }
+  }
 }
 
 pub proof fn covers_what_it_holds<K: Owned, V: Owned>(

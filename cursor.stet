@@ -125,11 +125,7 @@ pub fn Cursor.next<K: Owned + Copy, V: Owned + Copy, E>(
       @retry = none
     }
 
-    next = try ahead.merge_next(change, overlay.order)
-    prove every source: Source<K, V> {
-      if (old self).reads(source, overlay, scan) { overlay.merges_first(next, rest, source) }
-    }
-
+    next = try ahead.merge_next(change, overlay)
     match take next {
       :put(key, value) => {
         if overlay.order.has_passed(key, rest.end) { return none }
@@ -152,6 +148,9 @@ pub fn Cursor.next<K: Owned + Copy, V: Owned + Copy, E>(
 
 inline fn Overlay.first_change_from(self, start: Bound<K>) -> read Change<K, V>? {
   from self
+  claim if @has_valid_order() { @is_first_change(result, start) } by {
+    tree.finds_each(@pending, @order)
+  }
 
   @pending.first_from(start.as_start(), @order)
 }
@@ -214,13 +213,31 @@ fn ReadAhead.of(take page: List<(K, V)>, start: Bound<K>, order: KeyOrder<K>) ->
 fn ReadAhead.merge_next<K: Owned + Copy, V: Owned + Copy>(
   edit self,
   pending: Change<K, V>?,
-  order: KeyOrder<K>,
+  overlay: Overlay<K, V>,
 ) -> Change<K, V>? {
   claim @entries.size <= old @entries.size
+  claim every source: Source<K, V>, rest: KeyRange<K> {
+    if (old self).can_merge(pending, rest, source, overlay) {
+      match result {
+        some(next) => overlay.merges_first(next, rest, source)
+          and if next.end().opposite() is some(start) {
+            @is_at(KeyRange { start, end: rest.end }, source, overlay.order)
+          }
+        none => overlay.shows_first(none, rest, source)
+      }
+    }
+  }
 
+  order = overlay.order
   if pending is some(change)
       and not (@entries.last() is some(first) and change.starts_after(:below(first.0), order)) {
     while @entries.last() is some(stored) and change.ends_after(:below(stored.0), order) {
+      invariant @is_complete == old @is_complete and @entries.size <= old @entries.size
+      invariant identical(@entries, (old @entries)[..@entries.size])
+      invariant every at in @entries.size..old @entries.size {
+        order.is_lower(:below((old @entries)[at].0), change.high())
+      }
+
       _ = @entries.pop()
     }
 
@@ -344,11 +361,13 @@ spec fn Source.is_read_by<K: Owned, V: Owned, E>(
   }
 }
 
-// Whether a start is the cursor's, its failed scan's, or just after a key that isn't past its end.
+// Whether a start is the cursor's, its failed scan's, just after a key that isn't past its end, or
+// after a deleted range with some of the cursor's range still to come.
 spec fn Cursor.may_look_from(self, start: Bound<K>, order: KeyOrder<K>) -> Bool {
   identical(start, @rest.start)
     or (@retry is some(retry) and identical(start, retry.start))
     or (start is :excluding(key) and not order.has_passed(key, @rest.end))
+    or not order.is_empty(KeyRange { start, end: @rest.end })
 }
 
 // Whether the cursor's page is the source's, and going on from a failed scan would miss nothing.
@@ -406,6 +425,39 @@ internal spec fn Overlay.shows_first(
         found is some(earliest) and not @order.is_before(entry.0, earliest.0)
       }
     }
+}
+
+// Whether `found` is the first change that reaches past a start, or is none because none does.
+spec fn Overlay.is_first_change(self, found: Change<K, V>?, start: Bound<K>) -> Bool {
+  (found is not some(first) or @order.is_lower(start.as_start(), first.high()))
+    and (found is not some(first) or @order.is_lower(first.low(), first.high()))
+    and every key: K {
+      if @order.has_reached(key, start) {
+        if found is some(first) and not @order.is_lower(:below(key), first.low()) {
+          if @order.is_lower(:below(key), first.high()) { identical(@entry_at(:below(key)), found) }
+        } else {
+          @entry_at(:below(key)) is none
+        }
+      }
+    }
+}
+
+// Whether enough of the source has been read to tell what comes next. That takes none of it if the
+// next change leaves no gap.
+spec fn ReadAhead.can_merge<K: Owned + Copy, V: Owned + Copy>(
+  self,
+  pending: Change<K, V>?,
+  rest: KeyRange<K>,
+  source: Source<K, V>,
+  overlay: Overlay<K, V>,
+) -> Bool {
+  overlay.has_valid_order()
+    and @is_at(rest, source, overlay.order)
+    and overlay.is_first_change(pending, rest.start)
+    and (@is_complete
+      or not @entries.is_empty()
+      or (pending is some(change)
+        and not overlay.order.is_lower(rest.start.as_start(), change.low())))
 }
 
 // Whether a change is the first entry from a range's start, or a deletion that comes before it.

@@ -1,11 +1,18 @@
 // Laws about several calls. This file is only here for its proofs, and users can't import it.
 
 import ./change { Change, is_in_key_order, last_write }
-import ./order { KeyOrder }
+import ./order { Cut, KeyOrder }
 import ./overlay { Cursor, KeyRange, Overlay, Savepoint, Source, ascending, is_rising }
 
 // A rollback or a release names any savepoint so far, open or stale, by its number from 0.
-pub type Step = put(Int, Int) | delete(Int) | savepoint | rollback(Size) | release(Size) | discard
+pub type Step =
+  | put(Int, Int)
+  | delete(Int)
+  | delete_range(KeyRange<Int>)
+  | savepoint
+  | rollback(Size)
+  | release(Size)
+  | discard
 
 // What SPEC.md says that some steps come to, with no tree and no undo log.
 pub spec data History {
@@ -27,6 +34,10 @@ pub spec fn History.after(self, step: Step) -> History {
       surviving: @surviving + [Change<Int, Int>.put(key, value)],
     }
     :delete(key) => History { ..self, surviving: @surviving + [Change<Int, Int>.delete(key)] }
+    :delete_range(range) => History {
+      ..self,
+      surviving: @surviving + [Change<Int, Int>.delete_range(range)],
+    }
     :savepoint => History { ..self, saved: @saved + [@surviving], open: @open + [@saved.size] }
     :rollback(number) | :release(number) if number >= @saved.size => self
     :rollback(number) | :release(number) if not @open.has(number) => History {
@@ -49,27 +60,107 @@ pub data Outcome {
   refusals: Int,
 }
 
+// Whether an entry does to a key what a write did. A deletion only changes its form or its spelling
+// where a range is involved.
+spec fn has_same_effect(entry: Change<Int, Int>?, write: Change<Int, Int>?) -> Bool {
+  entry == write
+    or (entry is some(:delete_range(_)) and write is some(:delete(_) | :delete_range(_)))
+    or (entry is some(:delete(_)) and write is some(:delete_range(_)))
+}
+
+spec fn has_range(writes: [Change<Int, Int>]) -> Bool {
+  any write in writes { write is :delete_range(_) }
+}
+
+// Whether an overlay holds what some writes come to, and stores no more than they call for.
+spec fn is_outcome_of(
+  edits: Overlay<Int, Int>,
+  writes: [Change<Int, Int>],
+  order: KeyOrder<Int>,
+) -> Bool {
+  opaque
+
+  (every key: Int {
+    has_same_effect(edits.entry_at(:below(key)), last_write(writes, key, order))
+  })
+    and edits.item_count() <= 6 * writes.size
+    and (has_range(writes) or (edits.has_no_range() and edits.undo_count() <= writes.size))
+}
+
+proof fn outcome_after_write(
+  before: Overlay<Int, Int>,
+  edits: Overlay<Int, Int>,
+  writes: [Change<Int, Int>],
+  write: Change<Int, Int>,
+  order: KeyOrder<Int>,
+) {
+  require order.is_valid(),
+    identical(edits.key_order(), order),
+    is_outcome_of(before, writes, order)
+  require match write {
+    :delete_range(range) if order.is_empty(range) => identical(edits, before)
+    :delete_range(range) => edits.has_written(before, change.deletion_of<Int, Int>(range, order))
+    else => edits.has_written(before, write)
+  }
+
+  claim is_outcome_of(edits, writes + [write], order)
+
+  unfold is_outcome_of(before, writes, order)
+  unfold is_outcome_of(edits, writes + [write], order)
+  prove has_range(writes + [write]) == (has_range(writes) or write is :delete_range(_))
+}
+
+proof fn outcome_is_kept(
+  before: Overlay<Int, Int>,
+  edits: Overlay<Int, Int>,
+  writes: [Change<Int, Int>],
+  order: KeyOrder<Int>,
+) {
+  require is_outcome_of(before, writes, order), edits.undo_count() <= before.undo_count()
+  require order.is_valid(),
+    identical(before.key_order(), order),
+    identical(edits.key_order(), order)
+  require every cut: Cut<Int> { identical(edits.entry_at(cut), before.entry_at(cut)) }
+  claim is_outcome_of(edits, writes, order)
+
+  overlay.same_entries_same_change_set(edits, before)
+  unfold is_outcome_of(before, writes, order)
+  unfold is_outcome_of(edits, writes, order)
+}
+
 // Takes any steps, and commits. Just the stale savepoints are refused, and the change set does to
 // each key what the surviving writes would.
 pub fn run_transaction(order: KeyOrder<Int>, steps: [Step]) -> Outcome {
+  spec surviving = history_of(steps).surviving
+
   proved require order.is_valid()
   claim result.refusals == history_of(steps).refusals
   claim is_in_key_order(result.change_set, order)
   claim every key: Int {
-    last_write(result.change_set, key, order) == last_write(history_of(steps).surviving, key, order)
+    has_same_effect(last_write(result.change_set, key, order), last_write(surviving, key, order))
   }
 
-  // Writes that were rolled back or discarded leave nothing in the undo log.
-  claim result.before_commit.undo_count() <= history_of(steps).surviving.size
+  // What's stored goes by how many writes survive, and not by how many keys they cover.
+  claim result.before_commit.item_count() <= 6 * surviving.size
+
+  // With no ranges, each key's change is its last write, which left at most one item in the log.
+  claim if not has_range(surviving) {
+    result.before_commit.undo_count() <= surviving.size and every key: Int {
+      last_write(result.change_set, key, order) == last_write(surviving, key, order)
+    }
+  }
 
   var edits = Overlay<Int, Int>.new(order.is_before)
   var savepoints = List<Savepoint<Int, Int>>(), refusals = 0
   spec var history = History {}
+  spec var copies: [Overlay<Int, Int>] = []  // The overlay at each savepoint so far.
   for done, step in steps {
     invariant history == history_of(steps[..done])
     invariant refusals == history.refusals and savepoints.size == history.saved.size
-    invariant every key: Int {
-      edits.change_of(key) == last_write(history.surviving, key, order)
+    invariant identical(edits.key_order(), order) and copies.size == savepoints.size
+    invariant is_outcome_of(edits, history.surviving, order)
+    invariant every number, earlier in copies {
+      is_outcome_of(earlier, history.saved[number], order)
     }
 
     invariant every number in history.open { 0 <= number < savepoints.size }
@@ -78,11 +169,7 @@ pub fn run_transaction(order: KeyOrder<Int>, steps: [Step]) -> Outcome {
     }
 
     invariant every number, savepoint in savepoints {
-      every key: Int {
-        if edits.is_open(savepoint) {
-          edits.saved_change_of(savepoint, key) == last_write(history.saved[number], key, order)
-        }
-      }
+      if edits.is_open(savepoint) { edits.goes_back_to(savepoint, copies[number]) }
     }
 
     invariant every later, inner in savepoints {
@@ -93,23 +180,38 @@ pub fn run_transaction(order: KeyOrder<Int>, steps: [Step]) -> Outcome {
       }
     }
 
-    invariant edits.undo_count() <= history.surviving.size
-    invariant every number, savepoint in savepoints {
-      if edits.is_open(savepoint) {
-        edits.saved_undo_count(savepoint) <= history.saved[number].size
-      }
-    }
-
+    spec before = edits
+    spec writes = history.surviving
     spec history = history.after(step)
     match step {
-      :put(key, value) => edits.put(key, value)
-      :delete(key) => edits.delete(key)
-      :savepoint => savepoints.push(edits.savepoint())
-      :rollback(number) => edits.rollback(savepoints.get(number) else continue) catch _ {
-        refusals += 1
+      :put(key, value) => {
+        edits.put(key, value)
+        proof outcome_after_write(before, edits, writes, :put(key, value), order)
       }
-      :release(number) => edits.release(savepoints.get(number) else continue) catch _ {
-        refusals += 1
+      :delete(key) => {
+        edits.delete(key)
+        proof outcome_after_write(before, edits, writes, :delete(key), order)
+      }
+      :delete_range(range) => {
+        edits.delete_range(range)
+        proof outcome_after_write(before, edits, writes, :delete_range(range), order)
+      }
+      :savepoint => {
+        savepoints.push(edits.savepoint())
+        spec copies = copies + [edits]
+        proof outcome_is_kept(before, edits, writes, order)
+      }
+      :rollback(number) => {
+        edits.rollback(savepoints.get(number) else continue) catch _ {
+          refusals += 1
+          continue
+        }
+
+        proof outcome_is_kept(copies[number], edits, history.surviving, order)
+      }
+      :release(number) => {
+        edits.release(savepoints.get(number) else continue) catch _ { refusals += 1 }
+        proof outcome_is_kept(before, edits, writes, order)
       }
       :discard => edits.discard()
     }
@@ -277,6 +379,7 @@ pub type Turn =
   | advance(fn(KeyRange<Int>) -> Bool)
   | put(Int, Int)
   | delete(Int)
+  | delete_range(KeyRange<Int>)
   | savepoint
   | rollback(Savepoint<Int, Int>)
   | release(Savepoint<Int, Int>)
@@ -310,6 +413,7 @@ pub fn step_after_turns(
       }
       :put(key, value) => edits.put(key, value)
       :delete(key) => edits.delete(key)
+      :delete_range(deleted) => edits.delete_range(deleted)
       :savepoint => _ = edits.savepoint()
       :rollback(savepoint) => edits.rollback(savepoint) catch _ {}
       :release(savepoint) => edits.release(savepoint) catch _ {}

@@ -163,9 +163,8 @@ pub fn Tree.remove(edit self, cut: Cut<K>, order: KeyOrder<K>) -> Change<K, V>? 
   spec was_sorted = (old self).is_sorted(order)
 
   claim if (old self).is_balanced() { @is_balanced() and 0 <= (old self).height() - @height() <= 1 }
-  claim if was_sorted {
-    @is_sorted(order) and identical(result, (old self).find(cut, order))
-  }
+  claim if was_sorted { @is_sorted(order) }
+  claim if result is some(removed) { (old self).has(removed) and removed.holds(cut, order) }
 
   claim if was_sorted {
     every each: Change<K, V> {
@@ -426,6 +425,17 @@ pub proof fn finds_each<K: Owned, V: Owned>(tree: Tree<K, V>, order: KeyOrder<K>
   }
 }
 
+// The prover needs an induction to swap one copy of a comparison for another.
+pub proof fn same_order_sorts_alike<K: Owned, V: Owned>(
+  tree: Tree<K, V>,
+  a: KeyOrder<K>,
+  b: KeyOrder<K>,
+) {
+  require identical(a, b), tree.is_sorted(a)
+  claim tree.is_sorted(b)
+  claim every cut: Cut<K> { identical(tree.find(cut, a), tree.find(cut, b)) }
+}
+
 // Two spellings of a key find the same change.
 pub proof fn ties_find_alike<K: Owned, V: Owned>(tree: Tree<K, V>, a: K, b: K, order: KeyOrder<K>) {
   require order.is_valid(), order.is_same(a, b)
@@ -455,6 +465,7 @@ pub proof fn list_matches<K: Owned, V: Owned>(tree: Tree<K, V>, order: KeyOrder<
   if tree is :node(node) {
     list_matches(node.left, order)
     list_matches(node.right, order)
+    joined_in_order(node.left.list(), node.change, node.right.list(), order)
     prove every key: K {
       identical(last_write(tree.list(), key, order), tree.find(:below(key), order))
     } by {
@@ -511,6 +522,18 @@ proof fn only_one_order<K: Owned, V: Owned>(
       any each in a { identical(each, b[0]) }
     }
   }
+}
+
+proof fn joined_in_order<K: Owned, V: Owned>(
+  left: [Change<K, V>],
+  middle: Change<K, V>,
+  right: [Change<K, V>],
+  order: KeyOrder<K>,
+) {
+  require order.is_valid(), middle.is_well_formed(order)
+  require is_in_key_order(left, order), every each in left { each.goes_before(middle, order) }
+  require is_in_key_order(right, order), every each in right { middle.goes_before(each, order) }
+  claim is_in_key_order(left + [middle] + right, order)
 }
 
 proof fn later_writes_win<K: Owned, V: Owned>(
