@@ -314,3 +314,21 @@ pub proof fn ties_are_placed_alike<K: Owned, V: Owned>(
     }
   }
 }
+
+// In a list that's in key order, the entry that covers a key is the only one that does.
+pub proof fn each_entry_stands_alone<K: Owned, V: Owned>(
+  changes: [Change<K, V>],
+  order: KeyOrder<K>,
+) {
+  require order.is_valid(), is_in_key_order(changes, order)
+  claim every later, entry in changes {
+    every key: K {
+      if entry.covers(key, order) {
+        identical(last_write(changes, key, order), some(entry))
+          and every earlier in 0..later { not changes[earlier].covers(key, order) }
+      }
+    }
+  }
+
+  if changes.size > 0 { each_entry_stands_alone(changes[..changes.size - 1], order) }
+}

@@ -140,6 +140,19 @@ pub fn run_transaction(order: KeyOrder<Int>, steps: [Step]) -> Outcome {
     has_same_effect(last_write(result.change_set, key, order), last_write(surviving, key, order))
   }
 
+  // No key is covered twice, and whichever entry covers it has that effect. So it doesn't matter
+  // which is applied first.
+  claim every later, entry in result.change_set {
+    every key: Int {
+      if entry.covers(key, order) {
+        has_same_effect(entry, last_write(surviving, key, order))
+          and every earlier in 0..later { not result.change_set[earlier].covers(key, order) }
+      }
+    }
+  } by {
+    change.each_entry_stands_alone(result.change_set, order)
+  }
+
   // What's stored goes by how many writes survive, and not by how many keys they cover.
   claim result.before_commit.item_count() <= 6 * surviving.size
 
@@ -385,6 +398,39 @@ pub type Turn =
   | release(Savepoint<Int, Int>)
   | discard
 
+// Opens a savepoint in any overlay, takes any turns and rolls back. If the savepoint is still open,
+// the change set is exactly what it was.
+pub fn rollback_after_turns(edit edits: Overlay<Int, Int>, turns: [Turn]) -> Bool {
+  proved require edits.has_valid_order()
+  claim if result { identical(edits.change_set(), (old edits).change_set()) }
+
+  start = edits.savepoint()
+  spec saved = edits
+  for turn in turns {
+    invariant identical(edits.key_order(), saved.key_order()) and edits.has_valid_order()
+    invariant if edits.is_open(start) {
+      edits.goes_back_to(start, saved)
+    } else {
+      edits.is_stale(start)
+    }
+
+    match turn {
+      :advance(_) => {}  // A cursor can't edit the overlay.
+      :put(key, value) => edits.put(key, value)
+      :delete(key) => edits.delete(key)
+      :delete_range(range) => edits.delete_range(range)
+      :savepoint => _ = edits.savepoint()
+      :rollback(savepoint) => edits.rollback(savepoint) catch _ {}
+      :release(savepoint) => edits.release(savepoint) catch _ {}
+      :discard => edits.discard()
+    }
+  }
+
+  edits.rollback(start) catch _ { return false }
+  proof overlay.same_entries_same_change_set(edits, saved)
+  true
+}
+
 // Takes any turns over `rows`, and then a step whose scan works. That gives the first entry that
 // the overlay now shows in the rest of the range, whatever failed or changed before it.
 pub fn step_after_turns(
@@ -424,4 +470,23 @@ pub fn step_after_turns(
   spec unvisited = cursor.unvisited()
   entry = cursor.next(edits, rest => scan_rows(rows, order, page_size, rest))
   proof_only(edits.shows_first(entry, unvisited, source))
+}
+
+// Two deletions in a change set never overlap or meet. Where one ends at the key at which the next
+// starts, both exclude it.
+pub proof fn deletions_never_meet(
+  first: Change<Int, Int>,
+  second: Change<Int, Int>,
+  order: KeyOrder<Int>,
+) {
+  require order.is_valid(), is_in_key_order([first, second], order)
+  require first is not :put(_, _), second is not :put(_, _)
+  claim match (first.end(), second.start()) {
+    (:unbounded, _) | (_, :unbounded) => false
+    (:excluding(end), :excluding(start)) => not order.is_before(start, end)
+    (:including(end) | :excluding(end), :including(start) | :excluding(start)) =>
+      order.is_before(end, start)
+  }
+
+  prove first.goes_before(second, order)
 }
