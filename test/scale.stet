@@ -1,10 +1,11 @@
-// Runs a million writes and a million nested savepoints over a source of ten million entries,
-// checks the answers, and prints how long each part took. The source is computed, so it takes no
-// memory.
+// Runs a million writes, a million nested savepoints and 200,000 ranges over a source of ten
+// million entries, checks the answers, and prints how long each part took. The source is computed,
+// so it takes no memory.
 
 import overlay { Cursor, KeyRange, Overlay, ascending }
 
 const write_count = 1_000_000
+const range_count = 200_000
 const source_size = 10_000_000
 const page_size = 256
 
@@ -26,8 +27,8 @@ fn scan(range: KeyRange<Int>) -> List<(Int, Int)> {
   List.filled_by((source_size - first).clamp(0, page_size), n => (2 * (first + n), 1))
 }
 
-// Visits each number below write_count once, in a scattered order.
-fn scattered(n: Int) -> Int { n * 618_033 % write_count }
+// Visits each number below `count` once, in a scattered order.
+fn scattered(n: Int, count: Int = write_count) -> Int { n * 618_033 % count }
 
 fn run_part<E>(name: Str, is_right: fn() -> Bool fails E) {
   start = Clock.monotonic()
@@ -88,5 +89,60 @@ fn main() {
     }
 
     false
+  })
+
+  run_ranges()
+}
+
+fn between(first: Int, last: Int) -> KeyRange<Int> {
+  KeyRange { start: :including(first), end: :including(last) }
+}
+
+// Each part would take minutes if a write or a step went through the changes that it leaves alone.
+fn run_ranges() {
+  var edits = Overlay<Int, Int>.new(ascending)
+  run_part("scattered ranges", () => {
+    for n in 0..range_count {
+      edits.delete_range(between(8 * scattered(n, range_count), 8 * scattered(n, range_count) + 4))
+    }
+
+    edits.entries(between(0, 8 * range_count - 1), scan).size == range_count
+  })
+
+  before = edits.changes()
+  start = edits.savepoint()
+  run_part("a range that joins two others, rolled back each time", () => {
+    for n in 0..range_count {
+      edits.delete_range(
+        between(8 * scattered(n, range_count) + 4, 8 * scattered(n, range_count) + 8)
+      )
+      edits.rollback(start)
+    }
+
+    edits.changes() == before
+  })
+
+  run_part("one range in place of them all, and its rollback", () => {
+    edits.delete_range(KeyRange {})
+    is_one_entry = edits.changes() == [:delete_range(KeyRange {})]
+    edits.rollback(start)
+    is_one_entry and edits.changes() == before
+  })
+
+  edits.discard()
+  run_part("scattered puts in a range, and iteration with no scan", () => {
+    edits.delete_range(KeyRange {})
+    for n in 0..range_count { edits.put(scattered(n, range_count), 2) }
+    edits.entries(_ => fail SourceDown {}).size == range_count
+  })
+
+  edits.discard()
+  run_part("a queue, with a new cursor for each entry", () => {
+    for _ in 0..range_count {
+      (key, _) = Cursor<Int, Int>.new().next(edits, scan) else return false
+      edits.delete_range(KeyRange { end: :including(key) })
+    }
+
+    edits.changes() == [:delete_range(KeyRange { end: :including(2 * range_count - 2) })]
   })
 }

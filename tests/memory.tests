@@ -95,6 +95,21 @@ test "a cursor keeps none of the deleted entries that it skips" {
   expect first == rounds - 1
 }
 
+test "a range keeps none of the entries that it hides, or the writes that it replaces" {
+  first = tasks.isolated(limits, () => {
+    var edits = Overlay<Int, Text>.new(ascending)
+    for key in 0..rounds - 1 {
+      edits.put(key, large_value())
+      edits.delete_range(KeyRange { end: :including(key) })
+      _ = Cursor<Int, Text>.new().next(edits, scan)
+    }
+
+    Cursor<Int, Text>.new().next(edits, scan)?.0
+  })
+
+  expect first == rounds - 1
+}
+
 data SourceDown {}
 
 test "nor does it keep them from one failed step to the next" {
