@@ -28,6 +28,20 @@ fn scan(balances: Balances, range: KeyRange<Text>) -> List<(Text, Int)> {
   page
 }
 
+fn is_in(range: KeyRange<Text>, key: Text) -> Bool {
+  has_started = match range.start {
+    :unbounded => true
+    :including(first) => key >= first
+    :excluding(skipped) => key > skipped
+  }
+
+  has_started and match range.end {
+    :unbounded => true
+    :including(last) => key <= last
+    :excluding(skipped) => key < skipped
+  }
+}
+
 // Paying into an account that doesn't exist opens it.
 fn add(edit trial: Trial, balances: Balances, account: Text, dollars: Int) {
   balance = (trial.get(account, name => balances.get(name)) else 0) + dollars
@@ -60,7 +74,13 @@ fn close_empty_accounts(edit trial: Trial, balances: Balances) {
 
 fn main() {
   var balances = Balances.new()
-  for (account, dollars) in [("Ann", 50), ("Bo", 20), ("Di", 5)] {
+  for (account, dollars) in [
+    ("2025/fees", 3),
+    ("2025/rent", 9),
+    ("Ann", 50),
+    ("Bo", 20),
+    ("Di", 5),
+  ] {
     _ = balances.put(account, dollars)
   }
 
@@ -72,6 +92,9 @@ fn main() {
   ])
 
   close_empty_accounts(edit trial, balances)
+
+  // A closed year.
+  trial.delete_range(KeyRange { start: :including("2025/"), end: :excluding("2026/") })
   Console.print("On trial:      {trial.entries(range => scan(balances, range))}")
   Console.print("Before commit: {balances.pairs().list()}")
 
@@ -79,7 +102,7 @@ fn main() {
     match change {
       :put(account, balance) => _ = balances.put(account, balance)
       :delete(account) => _ = balances.remove(account)
-      :delete_range(_) => panic("this ledger deletes no range")
+      :delete_range(range) => balances.retain((account, _) => not is_in(range, account))
     }
   }
 
