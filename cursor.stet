@@ -232,7 +232,6 @@ fn ReadAhead.merge_next<K: Owned + Copy, V: Owned + Copy>(
   if pending is some(change)
       and not (@entries.last() is some(first) and change.starts_after(:below(first.0), order)) {
     while @entries.last() is some(stored) and change.ends_after(:below(stored.0), order) {
-      invariant @is_complete == old @is_complete and @entries.size <= old @entries.size
       invariant identical(@entries, (old @entries)[..@entries.size])
       invariant every at in @entries.size..old @entries.size {
         order.is_lower(:below((old @entries)[at].0), change.high())

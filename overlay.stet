@@ -187,8 +187,6 @@ fn Overlay.write(edit self, take change: Change<K, V>) {
     tree.finds_each(@pending, @order)
     prove every each: Change<K, V> {
       if @pending.has(each) { identical(@entry_at(each.low()), some(each)) }
-    } by {
-      changes.holds_its_start(each, @order)
     }
   }
 
@@ -323,10 +321,7 @@ fn Overlay.remove(edit self, start: Bound<K>) {
 
   proof if @has_valid_order() { tree.finds_each(@pending, @order) }
   removed = @pending.remove(start.as_start(), @order) else panic("a change is here")
-  if not @marks.is_empty() {
-    @undo_log.push(:put_back(removed))
-    prove identical(@undo_log[..@undo_log.size - 1], old @undo_log)
-  }
+  if not @marks.is_empty() { @undo_log.push(:put_back(removed)) }
 }
 
 // Opens a savepoint, inside any that are already open.

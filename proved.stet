@@ -104,10 +104,6 @@ proof fn outcome_after_write(
   }
 
   claim is_outcome_of(edits, writes + [write], order)
-
-  unfold is_outcome_of(before, writes, order)
-  unfold is_outcome_of(edits, writes + [write], order)
-  prove has_range(writes + [write]) == (has_range(writes) or write is :delete_range(_))
 }
 
 proof fn outcome_is_kept(
@@ -124,8 +120,6 @@ proof fn outcome_is_kept(
   claim is_outcome_of(edits, writes, order)
 
   overlay.same_entries_same_change_set(edits, before)
-  unfold is_outcome_of(before, writes, order)
-  unfold is_outcome_of(edits, writes, order)
 }
 
 // Takes any steps, and commits. Just the stale savepoints are refused, and the change set does to
@@ -487,6 +481,4 @@ pub proof fn deletions_never_meet(
     (:including(end) | :excluding(end), :including(start) | :excluding(start)) =>
       order.is_before(end, start)
   }
-
-  prove first.goes_before(second, order)
 }

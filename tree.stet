@@ -99,9 +99,7 @@ pub fn Tree.put(edit self, take change: Change<K, V>, order: KeyOrder<K>) -> Pla
       )
     }
   } by {
-    finds_each(old self, order)
     finds_each(self, order)
-    if result is :replaced(previous) { ties_are_placed_alike(previous, old change, order) }
   }
 
   claim @count() == (old self).count() + if result is :added { 1 } else { 0 }
@@ -145,10 +143,6 @@ fn Node.can_be_replaced_by(self, change: Change<K, V>, order: KeyOrder<K>) -> Bo
 
   claim if is_in_order and not result { was.has_range_clash(change, order) }
 
-  proof if is_in_order and @change is not :delete_range(_) and change is not :delete_range(_) {
-    ties_are_placed_alike(@change, change, order)
-  }
-
   match (@change, change) {
     (:delete_range(_), _) | (_, :delete_range(_)) => false
     (_, :put(_, _)) | (:delete(_), _) => true
@@ -185,7 +179,6 @@ pub fn Tree.remove(edit self, cut: Cut<K>, order: KeyOrder<K>) -> Change<K, V>? 
     }
   } by {
     finds_each(old self, order)
-    finds_each(self, order)
   }
 
   claim @count() == (old self).count() - if result is none { 0 } else { 1 }
@@ -514,13 +507,8 @@ proof fn only_one_order<K: Owned, V: Owned>(
   claim identical(a, b)
 
   if a.last() is some(last) {
-    holds_its_start(last, order)
     prove b.size > 0 and identical(b[b.size - 1], last)
     only_one_order(a[..a.size - 1], b[..b.size - 1], order)
-  } else {
-    prove if b.size > 0 {
-      any each in a { identical(each, b[0]) }
-    }
   }
 }
 
