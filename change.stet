@@ -245,11 +245,10 @@ pub proof fn ordered_are_apart<K: Owned, V: Owned>(
 pub proof fn pieces_make_up_range<K: Owned, V: Owned>(
   range: KeyRange<K>,
   key: K,
-  value: V,
   order: KeyOrder<K>,
 ) {
   spec whole = Change<K, V>.delete_range(range)
-  spec put = Change<K, V>.put(key, value)
+  spec middle = Change<K, V>.delete(key)
   spec below = KeyRange<K> { start: range.start, end: :excluding(key) }
   spec above = KeyRange<K> { start: :excluding(key), end: range.end }
   spec first = Change<K, V>.delete_range(below)
@@ -261,8 +260,8 @@ pub proof fn pieces_make_up_range<K: Owned, V: Owned>(
   claim last.is_well_formed(order) == not order.is_empty(above)
   claim every cut: Cut<K> {
     whole.holds(cut, order)
-        == (put.holds(cut, order) or first.holds(cut, order) or last.holds(cut, order))
-      and not (put.holds(cut, order) and (first.holds(cut, order) or last.holds(cut, order)))
+        == (middle.holds(cut, order) or first.holds(cut, order) or last.holds(cut, order))
+      and not (middle.holds(cut, order) and (first.holds(cut, order) or last.holds(cut, order)))
       and not (order.is_empty(below) and first.holds(cut, order))
       and not (order.is_empty(above) and last.holds(cut, order))
   }

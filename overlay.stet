@@ -171,6 +171,15 @@ pub fn Overlay.delete_range(edit self, take range: KeyRange<K>) {
   if not @order.is_empty(range) { @write(changes.deletion_of<K, V>(range, @order)) }
 }
 
+// Drops the writes to one key, even by a range, so that the overlay shows what the source has there
+// and a commit leaves it alone. It doesn't read the source, and a rollback undoes it like a write.
+pub fn Overlay.forget(edit self, key: K) {
+  @check_key(key)
+  is_in_range = (@pending.get(key, @order) else return) is :delete_range(_)
+  @revision += 1
+  if is_in_range { @split_range(key, value: none) } else { @remove(:including(key)) }
+}
+
 // With `<=`, no key would be the same as itself, and reads would silently miss every write.
 fn Overlay.check_key(self, key: K) {
   if @order.is_before(key, key) {
@@ -192,23 +201,32 @@ fn Overlay.write(edit self, take change: Change<K, V>) {
 
   @revision += 1
   refused = @try_add(change) else return
-  if refused is :put(key, value) { @split_range(key, value) } else { @merge_deletion(refused) }
+  if refused is :put(key, value) {
+    @split_range(key, some(value))
+  } else {
+    @merge_deletion(refused)
+  }
 }
 
-// Stores a put whose key is in a deleted range, and keeps what's left of that on each side.
-fn Overlay.split_range(edit self, take key: K, take value: V) {
-  claim @is_edit_of(old self, 6) and @makes_write(old self, :put(old key, old value))
+// Takes a key out of the deleted range that it's in, and keeps what's left of that on each side. If
+// there's a value, the key is put. That comes first, since adding it between the pieces was slower.
+fn Overlay.split_range(edit self, take key: K, take value: V?) {
+  claim @is_edit_of(old self, 6)
+  claim match old value {
+    some(written) => @makes_write(old self, :put(old key, written))
+    none => @leaves_out(old self, old key)
+  }
 
-  :delete_range(range) = @pending.get(key, @order) else panic("only a range refuses a put")
+  :delete_range(range) = @pending.get(key, @order) else panic("this key is in a range")
   proof if @has_valid_order() {
-    changes.pieces_make_up_range(range, key, value, @order)
+    changes.pieces_make_up_range<K, V>(range, key, @order)
     tree.finds_each(@pending, @order)
   }
 
   below = KeyRange { ..range, end: :excluding(key) }
   above = KeyRange { ..range, start: :excluding(key) }
   @remove(:including(key))
-  @add(:put(key, value))
+  if take value is some(written) { @add(:put(key, written)) }
   if not @order.is_empty(below) { @add(:delete_range(below)) }
   if not @order.is_empty(above) { @add(:delete_range(above)) }
 }
@@ -570,6 +588,20 @@ spec fn Overlay.makes_write(self, before: Overlay<K, V>, change: Change<K, V>) -
       @entry_at(cut),
       if change.holds(cut, @order) { some(change) } else { before.entry_at(cut) },
     )
+  }
+}
+
+// Whether nothing covers a key any more, and all else is covered as it was, or by a piece of the
+// same range.
+spec fn Overlay.leaves_out(self, before: Overlay<K, V>, key: K) -> Bool {
+  not @has_valid_order() or every cut: Cut<K> {
+    if Change<K, V>.delete(key).holds(cut, @order) {
+      @entry_at(cut) is none
+    } else if before.entry_at(cut) is some(:delete_range(_)) {
+      @entry_at(cut) is some(:delete_range(_))
+    } else {
+      identical(@entry_at(cut), before.entry_at(cut))
+    }
   }
 }
 

@@ -64,6 +64,13 @@ test "a value of none isn't a deletion" {
   expect edits.get(1, _ => some(some(5))) is some(value) and value is none
 }
 
+test "nor does putting it in a deleted range forget its key" {
+  var edits = Overlay<Int, Int?>.new(ascending)
+  edits.delete_range(KeyRange {})
+  edits.put(1, none)
+  expect edits.get(1, _ => some(some(5))) is some(value) and value is none
+}
+
 test "a range's ends go by the comparison, and keep their spellings" {
   rows: List<(Text, Int)> = [("ann", 1), ("Bob", 2), ("cy", 3), ("Di", 4)]
   var edits = Overlay<Text, Int>.new(ignoring_case)
@@ -76,6 +83,15 @@ test "a range's ends go by the comparison, and keep their spellings" {
     :put("CY", 9),
     :delete_range(KeyRange { start: :excluding("CY"), end: :excluding("di") }),
   ]
+}
+
+test "any spelling forgets a key, which then has the source's" {
+  rows: List<(Text, Int)> = [("ann", 1), ("Bob", 2), ("cy", 3)]
+  var edits = Overlay<Text, Int>.new(ignoring_case)
+  edits.put("BOB", 9)
+  edits.forget("bob")
+  entries = edits.entries(range => rows.filter(row => edits.order.has_reached(row.0, range.start)))
+  expect not edits.has_changes() and entries == rows
 }
 
 fn is_greater(a: Int, b: Int) -> Bool { a > b }
@@ -154,6 +170,15 @@ test "a range's end panics if it would as a written key, even if the range is op
   expect tasks.isolated(() => {
     var edits = Overlay<F64, Int>.new(is_before)
     edits.delete_range(range)
+  }) fails tasks.StopReport { reason: :panic, .. }
+}
+
+test "forgetting a key panics if writing it would, even if there's nothing to forget" {
+  (is_before, key) = each((ascending<F64>, nan), (is_float_at_most, 1.0))
+  sim.allow_panics(1)
+  expect tasks.isolated(() => {
+    var edits = Overlay<F64, Int>.new(is_before)
+    edits.forget(key)
   }) fails tasks.StopReport { reason: :panic, .. }
 }
 
