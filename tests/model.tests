@@ -89,6 +89,27 @@ fn Store.after(self, writes: [Change<Int, Int>]) -> Store {
   Store { sorting: @sorting, rows: rows.sorted_by(row => rank(row.0, @sorting)) }
 }
 
+// The writes as they'd be if none had touched a key. Each is cut down to its two sides of the key.
+fn without_key(writes: [Change<Int, Int>], key: Int, sorting: Sorting) -> List<Change<Int, Int>> {
+  var left = List<Change<Int, Int>>()
+  for write in writes {
+    range = range_of(write)
+    if not is_within(key, range, sorting) {
+      left.push(write)
+      continue
+    }
+
+    for side in [
+      KeyRange { ..range, end: :excluding(key) },
+      KeyRange { ..range, start: :excluding(key) },
+    ] {
+      if not is_empty(side, sorting) { left.push(:delete_range(side)) }
+    }
+  }
+
+  left
+}
+
 // An entry of a change set, by its first and last places. A deletion has no `put`.
 data Stretch { first: Int, last: Int, put: (Int, Int)? }
 
@@ -126,7 +147,8 @@ fn spellings_in(change: Change<Int, Int>) -> List<Int> {
 // Every savepoint is remembered, so that stale ones are tried too.
 data Issued {
   savepoint: Savepoint<Int, Int>,
-  write_count: Int,
+  writes: List<Change<Int, Int>>,
+  forgotten: List<Int>,
   changes: List<Change<Int, Int>>,
   is_open: Bool,
 }
@@ -152,6 +174,7 @@ type Step =
   | put(SmallKey)
   | delete(SmallKey)
   | delete_range(SmallBound, SmallBound)
+  | forget(SmallKey)
   | savepoint
   | rollback(u8)
   | release(u8)
@@ -170,6 +193,7 @@ data Trial {
   cursor: Cursor<Int, Int> = Cursor.new(),
   unvisited: KeyRange<Int> = KeyRange {},
   writes: List<Change<Int, Int>> = [],
+  forgotten: List<Int> = [],  // Each spelling given for a forgotten key. A range may end at one.
   issued: List<Issued> = [],
   overlay_count: Int = 1,
   // If the cursor's last step failed and nothing has changed since, what its tries have asked for.
@@ -210,11 +234,20 @@ fn Trial.take_step(edit self, step: Step, value: Int) {
       @edits.delete_range(range)
       if not is_empty(range, @source.sorting) { @writes.push(:delete_range(range)) }
     }
+    :forget(key) => {
+      @edits.forget(key)
+      for spelled in @writes.flat_map(spellings_in) + [key] {
+        if rank(spelled, @source.sorting) == rank(key, @source.sorting) { @forgotten.push(spelled) }
+      }
+
+      @writes = without_key(@writes, key, @source.sorting)
+    }
     :savepoint => {
       savepoint = @edits.savepoint()
       @issued.push(Issued {
         savepoint,
-        write_count: @writes.size,
+        writes: @writes,
+        forgotten: @forgotten,
         changes: @edits.changes(),
         is_open: true,
       })
@@ -224,7 +257,8 @@ fn Trial.take_step(edit self, step: Step, value: Int) {
       if @issued[at].is_open {
         @edits.rollback(@issued[at].savepoint)
         expect @edits.changes() == @issued[at].changes
-        @writes.truncate(@issued[at].write_count)
+        @writes = @issued[at].writes
+        @forgotten = @issued[at].forgotten
         @close_from(at + 1)
       } else {
         expect @edits.rollback(@issued[at].savepoint) fails StaleSavepoint {}
@@ -243,8 +277,7 @@ fn Trial.take_step(edit self, step: Step, value: Int) {
       applied = @source.after(@edits.commit())
       expect applied == @source.after(@writes)
       @source = applied
-      @writes.clear()
-      @close_from(0)
+      @end_transaction()
     }
     :apply_and_discard => {
       @source = @source.after(@edits.changes())
@@ -252,14 +285,12 @@ fn Trial.take_step(edit self, step: Step, value: Int) {
     }
     :discard => {
       @edits.discard()
-      @writes.clear()
-      @close_from(0)
+      @end_transaction()
     }
     :new_overlay => {
       @edits = numbered_overlay(@overlay_count, @source.sorting)
       @overlay_count += 1
-      @writes.clear()
-      @close_from(0)
+      @end_transaction()
     }
     :new_cursor(start, end) => {
       @unvisited = range_between(start, end)
@@ -303,6 +334,7 @@ fn Trial.may_restart_cursor(self, step: Step) -> Bool {
     :savepoint | :release(_) | :advance_cursor | :advance_with(_) => false
     :rollback(back) => @counting_back(back) is some(at) and @issued[at].is_open
     :delete_range(start, end) => not is_empty(range_between(start, end), @source.sorting)
+    :forget(key) => @writes.any(write => is_within(key, range_of(write), @source.sorting))
     else => true
   }
 }
@@ -314,6 +346,12 @@ fn Trial.forget_tries(edit self) {
 
 fn Trial.counting_back(self, back: u8) -> Int? {
   if @issued.is_empty() { none } else { @issued.size - 1 - Int(back) % @issued.size }
+}
+
+fn Trial.end_transaction(edit self) {
+  @writes.clear()
+  @forgotten.clear()
+  @close_from(0)
 }
 
 fn Trial.close_from(edit self, first: Int) {
@@ -382,7 +420,9 @@ fn Trial.expect_net_changes(self, changes: [Change<Int, Int>]) {
       expect last is some(write) and spellings_in(write).first() == key
     }
 
-    for key in spellings_in(change) { expect @writes.any(write => spellings_in(write).has(key)) }
+    for key in spellings_in(change) {
+      expect @writes.any(write => spellings_in(write).has(key)) or @forgotten.has(key)
+    }
   }
 }
 
@@ -413,6 +453,24 @@ test "an overlay agrees with the model through long transactions with short rang
     trial.run(List.filled_by(40, _ => match rng.below(8) {
       0..=1 => random_short_range(edit rng)
       2 => :advance_with(Fault { good_pages: rng.below(2), is_out_of_order: rng.below(2) == 0 })
+      else => random_step(edit rng)
+    }))
+
+    trial.run([:discard])
+  }
+}
+
+// Nor do they often forget a key that has a change, with savepoints open and a step to try again.
+test "an overlay agrees with the model through long transactions that forget keys" {
+  var rng = random.new(u64(each(0..10)))
+  paging = Paging { size: 1 + rng.below(4), ignores_end: rng.below(2) == 0 }
+  var trial = Trial.new(each(Sorting.all), [0, 1, 2, 3, 5, 6, 7, 8, 11], paging)
+  for _ in 0..4 {
+    trial.run([:delete_range(random_bound(edit rng), random_bound(edit rng))])
+    trial.run(List.filled_by(40, _ => match rng.below(8) {
+      0..=1 => :forget(rng.below(key_count))
+      2 => random_short_range(edit rng)
+      3 => :advance_with(Fault { good_pages: rng.below(2), is_out_of_order: rng.below(2) == 0 })
       else => random_step(edit rng)
     }))
 
