@@ -174,6 +174,17 @@ pub fn Overlay.delete_range(edit self, take range: KeyRange<K>) {
 // Drops the writes to one key, even by a range, so that the overlay shows what the source has there
 // and a commit leaves it alone. It doesn't read the source, and a rollback undoes it like a write.
 pub fn Overlay.forget(edit self, key: K) {
+  claim @has_forgotten(old self, key)
+  claim if @has_valid_order() and (old self).change_of(key) is none { identical(self, old self) }
+  claim if @has_valid_order() {
+    every other: K {
+      identical(
+        @change_of(other),
+        if @order.is_same(other, key) { none } else { (old self).change_of(other) },
+      )
+    }
+  }
+
   @check_key(key)
   is_in_range = (@pending.get(key, @order) else return) is :delete_range(_)
   @revision += 1
@@ -578,6 +589,17 @@ pub spec fn Overlay.has_written(self, before: Overlay<K, V>, change: Change<K, V
     and @makes_write(before, change)
     and @item_count() <= before.item_count() + 6
     and if @has_valid_order() and before.has_no_range() and change is not :delete_range(_) {
+      @has_no_range() and @undo_count() <= before.undo_count() + 1
+    }
+}
+
+// Whether a key has lost its change, while other keys and the savepoints were left alone, and no
+// more was stored than for a write.
+pub spec fn Overlay.has_forgotten(self, before: Overlay<K, V>, key: K) -> Bool {
+  @marks == before.marks
+    and @leaves_out(before, key)
+    and @item_count() <= before.item_count() + 6
+    and if @has_valid_order() and before.has_no_range() {
       @has_no_range() and @undo_count() <= before.undo_count() + 1
     }
 }

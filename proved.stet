@@ -9,16 +9,29 @@ pub type Step =
   | put(Int, Int)
   | delete(Int)
   | delete_range(KeyRange<Int>)
+  | forget(Int)
   | savepoint
   | rollback(Size)
   | release(Size)
   | discard
 
+// A write, or the forgetting of a key, which a rollback undoes in the same way.
+pub type Edit = write(Change<Int, Int>) | forget(Int)
+
+// The last write that covers a key, unless the key has been forgotten since.
+spec fn surviving_write(edits: [Edit], key: Int, order: KeyOrder<Int>) -> Change<Int, Int>? {
+  match try edits.last() {
+    :write(change) if change.covers(key, order) => change
+    :forget(forgotten) if order.is_same(key, forgotten) => none
+    else => surviving_write(edits[..edits.size - 1], key, order)
+  }
+}
+
 // What SPEC.md says that some steps come to, with no tree and no undo log.
 pub spec data History {
-  surviving: List<Change<Int, Int>> = [],
-  saved: List<List<Change<Int, Int>>> = [],  // The surviving writes at each savepoint so far.
-  open: List<Int> = [],                      // The numbers of the savepoints that aren't stale.
+  surviving: List<Edit> = [],
+  saved: List<List<Edit>> = [],  // The surviving edits at each savepoint so far.
+  open: List<Int> = [],          // The numbers of the savepoints that aren't stale.
   refusals: Int = 0,
 }
 
@@ -29,15 +42,13 @@ pub spec fn history_of(steps: [Step]) -> History {
 
 pub spec fn History.after(self, step: Step) -> History {
   match step {
-    :put(key, value) => History {
-      ..self,
-      surviving: @surviving + [Change<Int, Int>.put(key, value)],
-    }
-    :delete(key) => History { ..self, surviving: @surviving + [Change<Int, Int>.delete(key)] }
+    :put(key, value) => History { ..self, surviving: @surviving + [Edit.write(:put(key, value))] }
+    :delete(key) => History { ..self, surviving: @surviving + [Edit.write(:delete(key))] }
     :delete_range(range) => History {
       ..self,
-      surviving: @surviving + [Change<Int, Int>.delete_range(range)],
+      surviving: @surviving + [Edit.write(:delete_range(range))],
     }
+    :forget(key) => History { ..self, surviving: @surviving + [Edit.forget(key)] }
     :savepoint => History { ..self, saved: @saved + [@surviving], open: @open + [@saved.size] }
     :rollback(number) | :release(number) if number >= @saved.size => self
     :rollback(number) | :release(number) if not @open.has(number) => History {
@@ -68,20 +79,16 @@ spec fn has_same_effect(entry: Change<Int, Int>?, write: Change<Int, Int>?) -> B
     or (entry is some(:delete(_)) and write is some(:delete_range(_)))
 }
 
-spec fn has_range(writes: [Change<Int, Int>]) -> Bool {
-  any write in writes { write is :delete_range(_) }
+spec fn has_range(writes: [Edit]) -> Bool {
+  any write in writes { write is :write(:delete_range(_)) }
 }
 
 // Whether an overlay holds what some writes come to, and stores no more than they call for.
-spec fn is_outcome_of(
-  edits: Overlay<Int, Int>,
-  writes: [Change<Int, Int>],
-  order: KeyOrder<Int>,
-) -> Bool {
+spec fn is_outcome_of(edits: Overlay<Int, Int>, writes: [Edit], order: KeyOrder<Int>) -> Bool {
   opaque
 
   (every key: Int {
-    has_same_effect(edits.entry_at(:below(key)), last_write(writes, key, order))
+    has_same_effect(edits.entry_at(:below(key)), surviving_write(writes, key, order))
   })
     and edits.item_count() <= 6 * writes.size
     and (has_range(writes) or (edits.has_no_range() and edits.undo_count() <= writes.size))
@@ -90,7 +97,7 @@ spec fn is_outcome_of(
 proof fn outcome_after_write(
   before: Overlay<Int, Int>,
   edits: Overlay<Int, Int>,
-  writes: [Change<Int, Int>],
+  writes: [Edit],
   write: Change<Int, Int>,
   order: KeyOrder<Int>,
 ) {
@@ -103,13 +110,27 @@ proof fn outcome_after_write(
     else => edits.has_written(before, write)
   }
 
-  claim is_outcome_of(edits, writes + [write], order)
+  claim is_outcome_of(edits, writes + [Edit.write(write)], order)
+}
+
+proof fn outcome_after_forgetting(
+  before: Overlay<Int, Int>,
+  edits: Overlay<Int, Int>,
+  writes: [Edit],
+  key: Int,
+  order: KeyOrder<Int>,
+) {
+  require order.is_valid(),
+    identical(edits.key_order(), order),
+    is_outcome_of(before, writes, order)
+  require edits.has_forgotten(before, key)
+  claim is_outcome_of(edits, writes + [Edit.forget(key)], order)
 }
 
 proof fn outcome_is_kept(
   before: Overlay<Int, Int>,
   edits: Overlay<Int, Int>,
-  writes: [Change<Int, Int>],
+  writes: [Edit],
   order: KeyOrder<Int>,
 ) {
   require is_outcome_of(before, writes, order), edits.undo_count() <= before.undo_count()
@@ -131,7 +152,10 @@ pub fn run_transaction(order: KeyOrder<Int>, steps: [Step]) -> Outcome {
   claim result.refusals == history_of(steps).refusals
   claim is_in_key_order(result.change_set, order)
   claim every key: Int {
-    has_same_effect(last_write(result.change_set, key, order), last_write(surviving, key, order))
+    has_same_effect(
+      last_write(result.change_set, key, order),
+      surviving_write(surviving, key, order),
+    )
   }
 
   // No key is covered twice, and whichever entry covers it has that effect. So it doesn't matter
@@ -139,7 +163,7 @@ pub fn run_transaction(order: KeyOrder<Int>, steps: [Step]) -> Outcome {
   claim every later, entry in result.change_set {
     every key: Int {
       if entry.covers(key, order) {
-        has_same_effect(entry, last_write(surviving, key, order))
+        has_same_effect(entry, surviving_write(surviving, key, order))
           and every earlier in 0..later { not result.change_set[earlier].covers(key, order) }
       }
     }
@@ -147,13 +171,13 @@ pub fn run_transaction(order: KeyOrder<Int>, steps: [Step]) -> Outcome {
     change.each_entry_stands_alone(result.change_set, order)
   }
 
-  // What's stored goes by how many writes survive, and not by how many keys they cover.
+  // What's stored goes by how many edits survive, and not by how many keys they cover.
   claim result.before_commit.item_count() <= 6 * surviving.size
 
-  // With no ranges, each key's change is its last write, which left at most one item in the log.
+  // With no ranges, each key's change is its surviving write. Each edit logged at most one item.
   claim if not has_range(surviving) {
     result.before_commit.undo_count() <= surviving.size and every key: Int {
-      last_write(result.change_set, key, order) == last_write(surviving, key, order)
+      last_write(result.change_set, key, order) == surviving_write(surviving, key, order)
     }
   }
 
@@ -202,6 +226,10 @@ pub fn run_transaction(order: KeyOrder<Int>, steps: [Step]) -> Outcome {
       :delete_range(range) => {
         edits.delete_range(range)
         proof outcome_after_write(before, edits, writes, :delete_range(range), order)
+      }
+      :forget(key) => {
+        edits.forget(key)
+        proof outcome_after_forgetting(before, edits, writes, key, order)
       }
       :savepoint => {
         savepoints.push(edits.savepoint())
@@ -387,6 +415,7 @@ pub type Turn =
   | put(Int, Int)
   | delete(Int)
   | delete_range(KeyRange<Int>)
+  | forget(Int)
   | savepoint
   | rollback(Savepoint<Int, Int>)
   | release(Savepoint<Int, Int>)
@@ -413,6 +442,7 @@ pub fn rollback_after_turns(edit edits: Overlay<Int, Int>, turns: [Turn]) -> Boo
       :put(key, value) => edits.put(key, value)
       :delete(key) => edits.delete(key)
       :delete_range(range) => edits.delete_range(range)
+      :forget(key) => edits.forget(key)
       :savepoint => _ = edits.savepoint()
       :rollback(savepoint) => edits.rollback(savepoint) catch _ {}
       :release(savepoint) => edits.release(savepoint) catch _ {}
@@ -454,6 +484,7 @@ pub fn step_after_turns(
       :put(key, value) => edits.put(key, value)
       :delete(key) => edits.delete(key)
       :delete_range(deleted) => edits.delete_range(deleted)
+      :forget(key) => edits.forget(key)
       :savepoint => _ = edits.savepoint()
       :rollback(savepoint) => edits.rollback(savepoint) catch _ {}
       :release(savepoint) => edits.release(savepoint) catch _ {}
