@@ -343,6 +343,75 @@ pub fn iterate_rows(
   edits.entries(range, rest => scan_rows(rows, order, page_size, rest))
 }
 
+// Forgets a key in any overlay, and reads it by any spelling. No entry of the change set covers it,
+// and the read gives what the lookup does.
+pub fn read_forgotten(
+  edit edits: Overlay<Int, Int>,
+  key: Int,
+  spelling: Int,
+  source: AnySource,
+) -> Int? {
+  spec order = (old edits).key_order()
+
+  proved require edits.has_valid_order() and edits.key_order().is_same(key, spelling)
+  claim if source.try_lookup(spelling) is some(stored) {
+    succeeds and result == stored
+  } else {
+    fails
+  }
+
+  claim every entry in edits.changes() { not entry.covers(spelling, order) } by {
+    change.each_entry_stands_alone(edits.changes(), order)
+  }
+
+  edits.forget(key)
+  get_from_any(edits, spelling, source)
+}
+
+// What a read of one key, iteration and a commit give.
+pub data Sight { value: Int?, entries: List<(Int, Int)>, change_set: List<Change<Int, Int>> }
+
+// Forgets a key in any overlay, and looks at another before and after. A read, iteration and a
+// commit all give what they did.
+pub fn look_around_forgetting(
+  take edits: Overlay<Int, Int>,
+  order: KeyOrder<Int>,
+  rows: [(Int, Int)],
+  page_size: Size,
+  key: Int,
+  other: Int,
+  stored: Int?,
+) -> (Sight, Sight) {
+  proved require identical(edits.key_order(), order) and order.is_valid()
+  proved require is_rising(rows, order) and page_size > 0 and not order.is_same(key, other)
+  claim succeeds and result.0.value == result.1.value
+  claim if succeeds {
+    every value: Int {
+      result.0.entries.has((other, value)) == result.1.entries.has((other, value))
+    }
+  }
+
+  claim if succeeds {
+    change.for_key(last_write(result.0.change_set, other, order), other)
+      == change.for_key(last_write(result.1.change_set, other, order), other)
+  }
+
+  before = Sight {
+    value: edits.get(other, _ => stored),
+    entries: iterate_rows(edits, order, rows, page_size, KeyRange {}),
+    change_set: edits.changes(),
+  }
+
+  edits.forget(key)
+  after = Sight {
+    value: edits.get(other, _ => stored),
+    entries: iterate_rows(edits, order, rows, page_size, KeyRange {}),
+    change_set: edits.commit(),
+  }
+
+  (before, after)
+}
+
 // Takes a step over any source, commits, and takes another over `rows`. It returns the first step's
 // key and the second's entry. Nothing that was read before the commit is shown after it, or hides a
 // row.
