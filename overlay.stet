@@ -173,14 +173,17 @@ pub fn Overlay.delete_range(edit self, take range: KeyRange<K>) {
 
 // Drops the writes to one key, even by a range, so that the overlay shows what the source has there
 // and a commit leaves it alone. It doesn't read the source, and a rollback undoes it like a write.
-pub fn Overlay.forget(edit self, key: K) {
-  claim @has_forgotten(old self, key)
-  claim if @has_valid_order() and (old self).change_of(key) is none { identical(self, old self) }
+pub fn Overlay.forget(edit self, take key: K) {
+  claim @has_forgotten(old self, old key)
+  claim if @has_valid_order() and (old self).change_of(old key) is none {
+    identical(self, old self)
+  }
+
   claim if @has_valid_order() {
     every other: K {
       identical(
         @change_of(other),
-        if @order.is_same(other, key) { none } else { (old self).change_of(other) },
+        if @order.is_same(other, old key) { none } else { (old self).change_of(other) },
       )
     }
   }

@@ -1,11 +1,12 @@
-// Runs a million writes, a million nested savepoints and 200,000 ranges over a source of ten
-// million entries, checks the answers, and prints how long each part took. The source is computed,
-// so it takes no memory.
+// Runs a million writes, a million nested savepoints, 200,000 ranges and as many forgotten keys
+// over a source of ten million entries, checks the answers, and prints how long each part took. The
+// source is computed, so it takes no memory.
 
 import overlay { Cursor, KeyRange, Overlay, ascending }
 
 const write_count = 1_000_000
 const range_count = 200_000
+const forget_count = 200_000
 const source_size = 10_000_000
 const page_size = 256
 
@@ -92,6 +93,7 @@ fn main() {
   })
 
   run_ranges()
+  run_forgetting()
 }
 
 fn between(first: Int, last: Int) -> KeyRange<Int> {
@@ -144,5 +146,36 @@ fn run_ranges() {
     }
 
     edits.changes() == [:delete_range(KeyRange { end: :including(2 * range_count - 2) })]
+  })
+}
+
+// Each part would take minutes if forgetting went through the other changes, or the undo log.
+fn run_forgetting() {
+  var edits = Overlay<Int, Int>.new(ascending)
+  for n in 0..forget_count { edits.put(n, 2) }
+  before = edits.changes()
+  start = edits.savepoint()
+  run_part("forgetting scattered puts, each in a savepoint, and a rollback", () => {
+    for n in 0..forget_count {
+      _ = edits.savepoint()
+      edits.forget(scattered(n, forget_count))
+    }
+
+    is_blank = not edits.has_changes()
+    edits.rollback(start)
+    is_blank and edits.changes() == before
+  })
+
+  edits.discard()
+  run_part("forgetting scattered keys in a range, and at most a scan for each", () => {
+    edits.delete_range(KeyRange {})
+    for n in 0..forget_count { edits.forget(8 * scattered(n, forget_count)) }
+    var scans = 0
+    entries = edits.entries(range => {
+      scans += 1
+      scan(range)
+    })
+
+    entries == List.filled_by(forget_count, n => (8 * n, 1)) and scans <= forget_count
   })
 }

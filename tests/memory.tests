@@ -46,6 +46,24 @@ test "writing one key again and again keeps only its last value" {
   }) succeeds
 }
 
+test "a forgotten key leaves nothing behind" {
+  expect tasks.isolated(limits, () => {
+    var edits = Overlay<Text, Text>.new(ascending)
+    for n in 0..rounds {
+      edits.put("{n}{large_value()}", large_value())
+      edits.forget("{n}{large_value()}")
+    }
+  }) succeeds
+}
+
+test "nor does one that had no change, even in a savepoint" {
+  expect tasks.isolated(limits, () => {
+    var edits = Overlay<Text, Text>.new(ascending)
+    _ = edits.savepoint()
+    for n in 0..rounds { edits.forget("{n}{large_value()}") }
+  }) succeeds
+}
+
 test "an overlay gives back the undo log's room when its last savepoint ends" {
   ending = each(Ending.committed, :discarded, :released)
   expect tasks.isolated(limits, () => {
