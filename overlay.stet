@@ -477,7 +477,7 @@ pub fn Overlay.changes(self) -> List<Change<K, V>> {
   change_set
 }
 
-// Forgets every write, and makes every savepoint stale. The overlay can be used again.
+// Drops every write, and makes every savepoint stale. The overlay can be used again.
 pub fn Overlay.discard(edit self) {
   claim @is_blank() and @transaction > old @transaction
 
