@@ -194,11 +194,7 @@ pub fn Overlay.forget(edit self, take key: K) {
   // A change that isn't a range covers this key alone. Without this step, the proof takes 20 s.
   proof if @has_valid_order() and not is_in_range and @entry_at(:below(key)) is some(change) {
     tree.finds_each(@pending, @order)
-    prove every cut: Cut<K> {
-      change.holds(cut, @order) == Change<K, V>.delete(key).holds(cut, @order)
-    } by {
-      changes.ties_are_placed_alike(change, :delete(key), @order)
-    }
+    changes.ties_are_placed_alike(change, :delete(key), @order)
   }
 
   @revision += 1
