@@ -28,3 +28,30 @@ Each of these slips was made in a copy of `Cursor.next`. Every claim was still p
 - A step scans the source after a deleted range that ends just at the cursor's included end.
 
 Also, the limit on a cursor's page is only claimed between steps, and a caller's own claim only checks the package's claims that it relies on.
+
+## 2027-01-06, at 591e0bd
+**The package gave no wrong answer.** There are two bugs in what README.md tells a caller to do, and neither has been mended. This review didn't check what's called proved.
+
+### Bugs, worst first
+1. **README.md's advice on draining a range deletes the keys before that range.** Costs says, "to drain a range, keep one cursor, or delete from the open start as `take_first` does."
+   - Input: the source has "account/ann", "job/1", "job/2" and "zoom". Take each entry with a new cursor over ["job/", "job0"), and delete from the open start up to and including its key.
+   - Right answer: "account/ann" and "zoom" are left, since neither is in the range.
+   - What happened: only "zoom" is left, with no warning. The package did as it was told, but the advice is only safe if nothing comes before the range, and README.md doesn't say so.
+2. **The example's loop takes minutes to apply a change set with many ranges.** demo/main.stet has the same loop.
+   - Input: a SortedMap has 10,000 keys that begin with "2025/" and a million that begin with "2026/". Delete ["2025/", "2026/"), put those 10,000 keys again, and apply the commit as README.md does. That one range has become 10,001.
+   - Right answer: well under a second, since only 10,000 keys change. Another loop applied the same change set in 48 ms.
+   - What happened: the result was right, but took 149 s, from `stet build`.
+
+### Gaps that could hurt a user, for the owner to decide
+These are in addition to the six above, and each was seen.
+1. **In a development build, one large pending value slows iteration over the keys before it.** The source has the keys 0 to 499,999, in pages of 100. Put a list of 10,000 short texts at 500,000, and ask for the entries in [0, 500000). Under `stet run` that took 158 s, against 0.09 s with the put at -1. `stet run --wasm` slows in the same way. It isn't counted as a bug, since `stet build`, `stet run --js` and the native, JavaScript and Wasm releases showed no such difference.
+2. **Code that looks for `:delete` can miss even a plain deletion.** Delete "job/1", and then ("job/1", "job/2"]. They become one range, so `change is :delete(_)` matches nothing in the commit. README.md warns about such code, and the last ticket accepted that.
+
+### What was tried
+The package's own tests pass as JavaScript and as Wasm (which leaves out 14), and so does `stet release`. The rest was from separate programs that added the package, and found nothing but the above.
+- Every series of four puts, deletions, forgotten keys and ranges over four keys, with every kind of end (75 million). Each change set was exactly a new model's, and rolling back the last step restored the one before it. Each of the 2,182 states was iterated over every range, at three page sizes, with scans that respect or ignore the end.
+- A million mixes of a deleted range, puts at its edges, a cursor's range and a page size. At most one scan ever returned a key in the deleted range.
+- 100,000 random stacks of three overlays, each the source of the next, read through and then committed into one another.
+- Keys that are optional, Bools, bytes, the extreme Ints, and text that's empty or has a NUL or an emoji. A NaN in a record, tuple, list or array panics, as it should. These ran natively and as JavaScript.
+- A scan that waits, with a deadline that keeps cutting its step short. It got through 4,999 deletions in 50 pages of 100.
+- Times with one large pending value, for ten kinds of key and as many of value, and with the overlay in a record, frozen, shared or read by three tasks at once.
