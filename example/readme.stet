@@ -1,0 +1,88 @@
+import overlay { Cursor, KeyRange, Overlay, ascending }
+import sorted { SortedMap }
+
+// Returns the source's first entries in a range, in key order.
+fn scan(settings: SortedMap<Text, Int>, range: KeyRange<Text>) -> List<(Text, Int)> {
+  rest = match range.start {
+    :unbounded => settings.iter()
+    :including(key) => settings.iter().at_least(key)
+    :excluding(key) => settings.iter().greater_than(key)
+  }
+
+  var page = List<(Text, Int)>()
+  for entry in rest {
+    page.push((entry.key, entry.value))
+    if page.size == 100 { break }
+  }
+
+  page
+}
+
+fn is_in(range: KeyRange<Text>, key: Text) -> Bool {
+  has_started = match range.start {
+    :unbounded => true
+    :including(first) => key >= first
+    :excluding(skipped) => key > skipped
+  }
+
+  has_started and match range.end {
+    :unbounded => true
+    :including(last) => key <= last
+    :excluding(skipped) => key < skipped
+  }
+}
+
+test "settings only change when the edits are applied" {
+  var settings = SortedMap<Text, Int>.new()
+  _ = settings.put("font.size", 18)
+  _ = settings.put("font.weight", 700)
+  _ = settings.put("volume", 5)
+  _ = settings.put("zoom", 100)
+
+  times_opened = 1  // Count up each time that the dialog opens, so that no id is used twice.
+  var edits = Overlay<Text, Int>.new(ascending, id: times_opened)
+  edits.put("bass", 2)
+  edits.delete("zoom")
+
+  // Reset the font section, whose keys begin with "font.". The character after "." is "/".
+  edits.delete_range(KeyRange { start: :including("font."), end: :excluding("font/") })
+
+  // The arrow beside a field drops the edits to that field alone.
+  edits.forget("font.size")
+
+  before_preview = edits.savepoint()
+  edits.put("volume", 11)
+  expect edits.get("volume", key => settings.get(key)) == 11
+  edits.rollback(before_preview)
+  edits.release(before_preview)
+
+  expect edits.entries(range => scan(settings, range))
+    == [("bass", 2), ("font.size", 18), ("volume", 5)]
+  expect settings.keys() == ["font.size", "font.weight", "volume", "zoom"]
+
+  for change in edits.commit() {
+    match change {
+      :put(key, value) => _ = settings.put(key, value)
+      :delete(key) => _ = settings.remove(key)
+      :delete_range(range) => settings.retain((key, _) => not is_in(range, key))
+    }
+  }
+
+  expect settings.keys() == ["bass", "font.size", "volume"]
+}
+
+// Takes the first entry off a queue. Deleting from the open start keeps all that has been taken as
+// one range, which the next cursor passes in one step.
+fn take_first(edit edits: Overlay<Text, Int>, queue: SortedMap<Text, Int>) -> (Text, Int)? {
+  entry = try Cursor<Text, Int>.new().next(edits, range => scan(queue, range))
+  edits.delete_range(KeyRange { end: :including(entry.0) })
+  entry
+}
+
+test "entries come off the front of a queue" {
+  var queue = SortedMap<Text, Int>.new(), edits = Overlay<Text, Int>.new(ascending, id: 2)
+  for job in 1..=3 { _ = queue.put("job {job}", job) }
+  expect take_first(edit edits, queue) == ("job 1", 1)
+  expect take_first(edit edits, queue) == ("job 2", 2)
+  expect edits.commit() == [:delete_range(KeyRange { end: :including("job 2") })]
+}
