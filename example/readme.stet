@@ -73,16 +73,24 @@ test "settings only change when the edits are applied" {
 
 // Takes the first entry off a queue. Deleting from the open start keeps all that has been taken as
 // one range, which the next cursor passes in one step.
-fn take_first(edit edits: Overlay<Text, Int>, queue: SortedMap<Text, Int>) -> (Text, Int)? {
-  entry = try Cursor<Text, Int>.new().next(edits, range => scan(queue, range))
+fn take_first(
+  edit edits: Overlay<Text, Int>,
+  source: SortedMap<Text, Int>,
+  queue: KeyRange<Text>,
+) -> (Text, Int)? {
+  entry = try Cursor<Text, Int>.new(queue).next(edits, range => scan(source, range))
   edits.delete_range(KeyRange { end: :including(entry.0) })
   entry
 }
 
-test "entries come off the front of a queue" {
-  var queue = SortedMap<Text, Int>.new(), edits = Overlay<Text, Int>.new(ascending, id: 2)
-  for job in 1..=3 { _ = queue.put("job {job}", job) }
-  expect take_first(edit edits, queue) == ("job 1", 1)
-  expect take_first(edit edits, queue) == ("job 2", 2)
-  expect edits.commit() == [:delete_range(KeyRange { end: :including("job 2") })]
+test "entries come off the front of a queue, and other keys stay" {
+  var source = SortedMap<Text, Int>.new(), edits = Overlay<Text, Int>.new(ascending, id: 2)
+  for n, key in ["account/ann", "job/1", "job/2", "zoom"] { _ = source.put(key, n + 1) }
+
+  jobs = KeyRange<Text> { start: :including("job/"), end: :excluding("job0") }
+  expect take_first(edit edits, source, jobs) == ("job/1", 2)
+  expect take_first(edit edits, source, jobs) == ("job/2", 3)
+  expect take_first(edit edits, source, jobs) is none
+  expect edits.entries(range => scan(source, range)) == [("account/ann", 1), ("zoom", 4)]
+  expect edits.commit() == [:delete_range(KeyRange { ..jobs, end: :including("job/2") })]
 }
