@@ -25,3 +25,73 @@ test "a queue that starts just after a key leaves that key" {
   expect edits.entries(range => scan(source, range)) == [("account/ann", 1), ("job/1", 2)]
   expect edits.changes() == [:delete_range(KeyRange { ..queue, end: :including("zoom") })]
 }
+
+type Letter = a | b | c | d | e
+type End = unbounded | including(Letter) | excluding(Letter)
+type Write = put(Letter) | delete(Letter) | delete_range(End, End) | forget(Letter)
+
+fn End.bound(self) -> overlay.Bound<Text> {
+  match self {
+    :unbounded => :unbounded
+    :including(letter) => :including(letter.name)
+    :excluding(letter) => :excluding(letter.name)
+  }
+}
+
+fn range_between(start: End, end: End) -> KeyRange<Text> {
+  KeyRange { start: start.bound(), end: end.bound() }
+}
+
+fn source_with(letters: [Letter]) -> SortedMap<Text, Int> {
+  map_of(letters.map(letter => (copy letter.name, -1 - Int(letter))))
+}
+
+fn overlay_after(writes: [Write]) -> Overlay<Text, Int> {
+  var edits = Overlay<Text, Int>.new(ascending)
+  for value, write in writes {
+    match write {
+      :put(letter) => edits.put(letter.name, value)
+      :delete(letter) => edits.delete(letter.name)
+      :delete_range(start, end) => edits.delete_range(range_between(start, end))
+      :forget(letter) => edits.forget(letter.name)
+    }
+  }
+
+  edits
+}
+
+test "taking from any queue removes its first entry, and no other" (
+  stored: List<Letter>,
+  writes: List<Write>,
+  start: End,
+  end: End,
+) {
+  source = source_with(stored)
+  queue = range_between(start, end)
+  var edits = overlay_after(writes)
+  var left = edits.entries(range => scan(source, range))
+  for first in edits.entries(queue, range => scan(source, range)) {
+    expect take_first(edit edits, source, queue) == first
+    left.retain(entry => entry != first)
+    expect edits.entries(range => scan(source, range)) == left
+  }
+
+  before = edits.changes()
+  expect take_first(edit edits, source, queue) is none and edits.changes() == before
+}
+
+test "all that's taken from any queue is one change, inside its range" (
+  stored: List<Letter>,
+  start: End,
+  end: End,
+) {
+  queue = range_between(start, end)
+  var edits = overlay_after([])
+  while take_first(edit edits, source_with(stored), queue) is not none {
+    expect edits.changes().size == 1
+  }
+
+  // Anything that had been deleted outside the queue would still show after this.
+  edits.delete_range(queue)
+  expect edits.changes() == overlay_after([:delete_range(start, end)]).changes()
+}
