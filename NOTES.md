@@ -13,6 +13,7 @@ None.
 7. Memory grows with my writes and the keys that I forget, and not with the source, with how much of it I read or with how many keys a range hides. A cursor holds no more of the source than one page.
 8. Just after I forget a key, no entry of the change set covers it, and reading it gives what my lookup does.
 9. Forgetting a key doesn't change what a read, iteration or a commit gives for any other key.
+10. The documentation's examples run as shown, and change no key outside the range or the change set that they're given.
 
 ## Other rules
 - "Net" means each key's last surviving write. A commit never reads the source, so it may delete a key that the source lacks, or put a value that it already has.

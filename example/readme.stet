@@ -71,15 +71,15 @@ test "settings only change when the edits are applied" {
   expect settings.keys() == ["bass", "font.size", "volume"]
 }
 
-// Takes the first entry off a queue. Deleting from the open start keeps all that has been taken as
-// one range, which the next cursor passes in one step.
+// Takes the first entry off the queue that's in a range of keys. Deleting from that range's start
+// keeps all that has been taken as one change, which the next cursor passes in one step.
 fn take_first(
   edit edits: Overlay<Text, Int>,
   source: SortedMap<Text, Int>,
   queue: KeyRange<Text>,
 ) -> (Text, Int)? {
   entry = try Cursor<Text, Int>.new(queue).next(edits, range => scan(source, range))
-  edits.delete_range(KeyRange { end: :including(entry.0) })
+  edits.delete_range(KeyRange { start: queue.start, end: :including(entry.0) })
   entry
 }
 

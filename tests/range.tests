@@ -308,6 +308,22 @@ test "entries can be taken off the front of a queue, each with a new cursor" {
   expect source.scans <= 40_000 and edits.changes() == [deleted("(*, 19999]")]
 }
 
+test "each entry of a queue takes at most two scans, wherever the queue starts" {
+  queue = range(each("[3, 8]", "(2, 9)"))
+  page_size = each(1, 2, 100)
+  var edits = Edits.new(ascending)
+  for key in 3..=8 {
+    var scans = 0
+    entry = Cursor<Int, Int>.new(queue).next(edits, rest => {
+      scans += 1
+      scan(rest, page_size)
+    })
+
+    expect entry == (key, 10 * key) and scans <= 2
+    edits.delete_range(KeyRange { start: queue.start, end: :including(key) })
+  }
+}
+
 test "the source isn't read if a deleted range reaches the end of the cursor's" {
   var source = Billion {}
   edits = deleting([each("[2, 6]", "(1, 7)", "(*, *)")])
