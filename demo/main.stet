@@ -1,6 +1,6 @@
 // A ledger tries out a day's transfers, and applies only the batches that went through in full.
 
-import overlay { Cursor, KeyRange, Overlay, ascending }
+import overlay { Change, Cursor, KeyRange, Overlay, ascending }
 import sorted { SortedMap }
 
 type Balances = SortedMap<Text, Int>
@@ -72,6 +72,16 @@ fn close_empty_accounts(edit trial: Trial, balances: Balances) {
   }
 }
 
+pub fn apply(edit balances: SortedMap<Text, Int>, changes: [Change<Text, Int>]) {
+  for change in changes {
+    match change {
+      :put(account, balance) => _ = balances.put(account, balance)
+      :delete(account) => _ = balances.remove(account)
+      :delete_range(range) => balances.retain((account, _) => not is_in(range, account))
+    }
+  }
+}
+
 fn main() {
   var balances = Balances.new()
   for (account, dollars) in [
@@ -98,13 +108,6 @@ fn main() {
   Console.print("On trial:      {trial.entries(range => scan(balances, range))}")
   Console.print("Before commit: {balances.pairs().list()}")
 
-  for change in trial.commit() {
-    match change {
-      :put(account, balance) => _ = balances.put(account, balance)
-      :delete(account) => _ = balances.remove(account)
-      :delete_range(range) => balances.retain((account, _) => not is_in(range, account))
-    }
-  }
-
+  apply(edit balances, trial.commit())
   Console.print("After commit:  {balances.pairs().list()}")
 }

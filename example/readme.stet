@@ -1,4 +1,4 @@
-import overlay { Cursor, KeyRange, Overlay, ascending }
+import overlay { Change, Cursor, KeyRange, Overlay, ascending }
 import sorted { SortedMap }
 
 // Returns the source's first entries in a range, in key order.
@@ -32,6 +32,16 @@ fn is_in(range: KeyRange<Text>, key: Text) -> Bool {
   }
 }
 
+pub fn apply(edit settings: SortedMap<Text, Int>, changes: [Change<Text, Int>]) {
+  for change in changes {
+    match change {
+      :put(key, value) => _ = settings.put(key, value)
+      :delete(key) => _ = settings.remove(key)
+      :delete_range(range) => settings.retain((key, _) => not is_in(range, key))
+    }
+  }
+}
+
 test "settings only change when the edits are applied" {
   var settings = SortedMap<Text, Int>.new()
   _ = settings.put("font.size", 18)
@@ -60,14 +70,7 @@ test "settings only change when the edits are applied" {
     == [("bass", 2), ("font.size", 18), ("volume", 5)]
   expect settings.keys() == ["font.size", "font.weight", "volume", "zoom"]
 
-  for change in edits.commit() {
-    match change {
-      :put(key, value) => _ = settings.put(key, value)
-      :delete(key) => _ = settings.remove(key)
-      :delete_range(range) => settings.retain((key, _) => not is_in(range, key))
-    }
-  }
-
+  apply(edit settings, edits.commit())
   expect settings.keys() == ["bass", "font.size", "volume"]
 }
 

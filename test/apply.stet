@@ -1,0 +1,51 @@
+// Times the loops that apply a change set in README.md's example and in the demo, on a map with a
+// million keys that they should leave alone.
+
+import overlay { Change, KeyRange, Overlay, ascending }
+import sorted { SortedMap }
+import ../demo/main as ledger
+import ../example/readme
+
+type Source = SortedMap<Text, Int>
+type Sample = readme | ledger
+
+data WrongAnswer { part: Text }
+data TooSlow { part: Text }
+
+// Applies one change at a time, so that a slow loop fails after a second and not after minutes.
+fn apply_in_time(sample: Sample, edit source: Source, changes: [Change<Text, Int>], name: Str) {
+  part = "{sample.name}, {name}"
+  start = Clock.monotonic()
+  for batch in changes.chunks(1) {
+    match sample {
+      :readme => readme.apply(edit source, batch)
+      :ledger => ledger.apply(edit source, batch)
+    }
+
+    if Clock.monotonic() - start > 1s { fail TooSlow { part } }
+  }
+
+  Console.print("{part}: {(Clock.monotonic() - start).ms()} ms")
+}
+
+fn rewrite_year(sample: Sample, take source: Source) {
+  part = "a year that's deleted and put again"
+  var edits = Overlay<Text, Int>.new(ascending)
+  edits.delete_range(KeyRange { start: :including("2025/"), end: :excluding("2026/") })
+  for n in 100_000..110_000 {
+    _ = source.put("2025/{n}", 1)
+    edits.put("2025/{n}", 2)
+  }
+
+  changes = edits.commit()
+  apply_in_time(sample, edit source, changes, part)
+  if changes.size != 20_001 or source.size != 1_010_000 or source.values().sum() != 1_020_000 {
+    fail WrongAnswer { part }
+  }
+}
+
+fn main() {
+  var source = Source.new()
+  for n in 1_000_000..2_000_000 { _ = source.put("2026/{n}", 1) }
+  for sample in Sample.all { rewrite_year(sample, source) }
+}
