@@ -1,6 +1,8 @@
 // Callers copy README.md's example, so it's tested as the package is. readme.stet is that example,
 // apart from the name that it imports the package by.
 
+import ../demo/main as ledger
+
 const readme_bytes: [u8] = embed "../README.md"
 const example_bytes: [u8] = embed "readme.stet"
 
@@ -24,6 +26,24 @@ test "a queue that starts just after a key leaves that key" {
   expect take_first(edit edits, source, queue) is none
   expect edits.entries(range => scan(source, range)) == [("account/ann", 1), ("job/1", 2)]
   expect edits.changes() == [:delete_range(KeyRange { ..queue, end: :including("zoom") })]
+}
+
+// The demo has the same loop as the example, so a test that calls this runs once with each.
+fn apply_by_each(edit source: SortedMap<Text, Int>, changes: [Change<Text, Int>]) {
+  if each(true, false) { apply(edit source, changes) } else { ledger.apply(edit source, changes) }
+}
+
+test "a change set with every kind of end is applied" {
+  var source = map_of(List.filled_by(9, n => ("{Char(u8('a' + n))}", 10 * (n + 1))))
+  var edits = Overlay<Text, Int>.new(ascending)
+  edits.delete_range(KeyRange { end: :excluding("b") })
+  edits.delete_range(KeyRange { start: :including("c"), end: :including("g") })
+  edits.delete_range(KeyRange { start: :excluding("h") })
+  edits.put("e", 55)
+  edits.forget("d")
+  apply_by_each(edit source, edits.commit())
+  expect source.iter().map((key, value) => (key, value))
+    == [("b", 20), ("d", 40), ("e", 55), ("h", 80)]
 }
 
 type Letter = a | b | c | d | e
@@ -94,4 +114,14 @@ test "all that's taken from any queue is one change, inside its range" (
   // Anything that had been deleted outside the queue would still show after this.
   edits.delete_range(queue)
   expect edits.changes() == overlay_after([:delete_range(start, end)]).changes()
+}
+
+test "applying any change set leaves just what iteration showed" (
+  stored: List<Letter>,
+  writes: List<Write>,
+) {
+  var source = source_with(stored), edits = overlay_after(writes)
+  shown = edits.entries(range => scan(source, range))
+  apply_by_each(edit source, edits.commit())
+  expect source.iter().map((key, value) => (key, value)) == shown
 }

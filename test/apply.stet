@@ -1,7 +1,7 @@
 // Times the loops that apply a change set in README.md's example and in the demo, on a map with a
 // million keys that they should leave alone.
 
-import overlay { Change, KeyRange, Overlay, ascending }
+import overlay { Bound, Change, KeyRange, Overlay, ascending }
 import sorted { SortedMap }
 import ../demo/main as ledger
 import ../example/readme
@@ -44,8 +44,34 @@ fn rewrite_year(sample: Sample, take source: Source) {
   }
 }
 
+fn bounds_at(n: Int) -> List<Bound<Text>> { [:including("2026/{n}"), :excluding("2026/{n}")] }
+
+// These ranges have every kind of end, with the other keys after them, around them or before them.
+fn delete_small_ranges(sample: Sample, take source: Source) {
+  open: List<Bound<Text>> = [:unbounded]
+  for (part, starts, ends) in [
+    ("small ranges at the front", open + bounds_at(1_000_000), bounds_at(1_000_002)),
+    ("small ranges in the middle", bounds_at(1_500_000), bounds_at(1_500_002)),
+    ("small ranges at the back", bounds_at(1_999_997), bounds_at(1_999_999) + open),
+  ] {
+    var changes = List<Change<Text, Int>>()
+    for start in starts {
+      for end in ends {
+        changes.grow_by(2000, :delete_range(KeyRange { start, end }))
+      }
+    }
+
+    size_before = source.size
+    apply_in_time(sample, edit source, changes, part)
+    if source.size != size_before - 3 { fail WrongAnswer { part } }
+  }
+}
+
 fn main() {
   var source = Source.new()
   for n in 1_000_000..2_000_000 { _ = source.put("2026/{n}", 1) }
-  for sample in Sample.all { rewrite_year(sample, source) }
+  for sample in Sample.all {
+    delete_small_ranges(sample, source)
+    rewrite_year(sample, source)
+  }
 }
