@@ -1,7 +1,7 @@
 // A ledger tries out a day's transfers, and applies only the batches that went through in full.
 
-import overlay { Change, Cursor, KeyRange, Overlay, ascending }
-import sorted { SortedMap }
+import overlay { Bound, Change, Cursor, KeyRange, Overlay, ascending }
+import sorted { Iter, SortedMap }
 
 type Balances = SortedMap<Text, Int>
 type Trial = Overlay<Text, Int>
@@ -11,16 +11,18 @@ data Overdrawn { account: Text }
 
 const page_size = 100
 
-// Returns the first page of a range. The overlay takes care of where the range ends.
-fn scan(balances: Balances, range: KeyRange<Text>) -> List<(Text, Int)> {
-  rest = match range.start {
+fn entries_from(balances: Balances, start: Bound<Text>) -> Iter<Text, Int> {
+  match start {
     :unbounded => balances.iter()
     :including(name) => balances.iter().at_least(name)
     :excluding(name) => balances.iter().greater_than(name)
   }
+}
 
+// Returns the first page of a range. The overlay takes care of where the range ends.
+fn scan(balances: Balances, range: KeyRange<Text>) -> List<(Text, Int)> {
   var page = List<(Text, Int)>()
-  for entry in rest {
+  for entry in entries_from(balances, range.start) {
     page.push((entry.key, entry.value))
     if page.size == page_size { break }
   }
@@ -28,18 +30,15 @@ fn scan(balances: Balances, range: KeyRange<Text>) -> List<(Text, Int)> {
   page
 }
 
-fn is_in(range: KeyRange<Text>, key: Text) -> Bool {
-  has_started = match range.start {
-    :unbounded => true
-    :including(first) => key >= first
-    :excluding(skipped) => key > skipped
+fn accounts_in(balances: Balances, range: KeyRange<Text>) -> List<Text> {
+  rest = entries_from(balances, range.start)
+  entries = match range.end {
+    :unbounded => rest
+    :including(name) => rest.at_most(name)
+    :excluding(name) => rest.less_than(name)
   }
 
-  has_started and match range.end {
-    :unbounded => true
-    :including(last) => key <= last
-    :excluding(skipped) => key < skipped
-  }
+  entries.map((name, _) => name)
 }
 
 // Paying into an account that doesn't exist opens it.
@@ -72,12 +71,15 @@ fn close_empty_accounts(edit trial: Trial, balances: Balances) {
   }
 }
 
+// Puts can split a deleted range into thousands, so each one visits only its own keys.
 pub fn apply(edit balances: SortedMap<Text, Int>, changes: [Change<Text, Int>]) {
   for change in changes {
     match change {
       :put(account, balance) => _ = balances.put(account, balance)
       :delete(account) => _ = balances.remove(account)
-      :delete_range(range) => balances.retain((account, _) => not is_in(range, account))
+      :delete_range(range) => for account in accounts_in(balances, range) {
+        _ = balances.remove(account)
+      }
     }
   }
 }

@@ -1,16 +1,18 @@
-import overlay { Change, Cursor, KeyRange, Overlay, ascending }
-import sorted { SortedMap }
+import overlay { Bound, Change, Cursor, KeyRange, Overlay, ascending }
+import sorted { Iter, SortedMap }
 
-// Returns the source's first entries in a range, in key order.
-fn scan(settings: SortedMap<Text, Int>, range: KeyRange<Text>) -> List<(Text, Int)> {
-  rest = match range.start {
+fn entries_from(settings: SortedMap<Text, Int>, start: Bound<Text>) -> Iter<Text, Int> {
+  match start {
     :unbounded => settings.iter()
     :including(key) => settings.iter().at_least(key)
     :excluding(key) => settings.iter().greater_than(key)
   }
+}
 
+// Returns the source's first entries in a range, in key order.
+fn scan(settings: SortedMap<Text, Int>, range: KeyRange<Text>) -> List<(Text, Int)> {
   var page = List<(Text, Int)>()
-  for entry in rest {
+  for entry in entries_from(settings, range.start) {
     page.push((entry.key, entry.value))
     if page.size == 100 { break }
   }
@@ -18,26 +20,24 @@ fn scan(settings: SortedMap<Text, Int>, range: KeyRange<Text>) -> List<(Text, In
   page
 }
 
-fn is_in(range: KeyRange<Text>, key: Text) -> Bool {
-  has_started = match range.start {
-    :unbounded => true
-    :including(first) => key >= first
-    :excluding(skipped) => key > skipped
+fn keys_in(settings: SortedMap<Text, Int>, range: KeyRange<Text>) -> List<Text> {
+  rest = entries_from(settings, range.start)
+  entries = match range.end {
+    :unbounded => rest
+    :including(key) => rest.at_most(key)
+    :excluding(key) => rest.less_than(key)
   }
 
-  has_started and match range.end {
-    :unbounded => true
-    :including(last) => key <= last
-    :excluding(skipped) => key < skipped
-  }
+  entries.map((key, _) => key)
 }
 
+// Puts can split a deleted range into thousands, so each one visits only its own keys.
 pub fn apply(edit settings: SortedMap<Text, Int>, changes: [Change<Text, Int>]) {
   for change in changes {
     match change {
       :put(key, value) => _ = settings.put(key, value)
       :delete(key) => _ = settings.remove(key)
-      :delete_range(range) => settings.retain((key, _) => not is_in(range, key))
+      :delete_range(range) => for key in keys_in(settings, range) { _ = settings.remove(key) }
     }
   }
 }

@@ -71,7 +71,7 @@ fn main() {
   var source = Source.new()
   for n in 1_000_000..2_000_000 { _ = source.put("2026/{n}", 1) }
   for sample in Sample.all {
-    delete_small_ranges(sample, source)
-    rewrite_year(sample, source)
+    delete_small_ranges(sample, copy source)
+    rewrite_year(sample, copy source)
   }
 }
