@@ -336,3 +336,31 @@ test "an overlay with no ranges still scans from a start that it has written" {
   expect Cursor<Int, Int>.new(range("[5, *)")).next(edits, rest => source.scan(rest)) == (5, 55)
   expect source.scans == 1
 }
+
+test "iterating over an empty range doesn't call the scan" {
+  var edits = Edits.new(ascending)
+  edits.put(4, 44)
+  for written in ["[7, 3)", "[7, 3]", "[4, 4)", "(4, 4]"] {
+    expect edits.entries(range(written), _ => fail SourceDown {}) == []
+  }
+
+  expect edits.entries(range("(4, 5)"), _ => fail SourceDown {}) fails SourceDown {}
+}
+
+fn entries_and_scans(edits: Edits, written: Str) -> (List<(Int, Int)>, Int) {
+  var scans = 0
+  entries = edits.entries(range(written), rest => {
+    scans += 1
+    scan(rest)
+  })
+
+  (entries, scans)
+}
+
+test "the source isn't read again after a range's last key, even if that's deleted" {
+  var edits = Edits.new(ascending)
+  expect entries_and_scans(edits, "[1, 2]") == ([(1, 10), (2, 20)], 1)
+  expect entries_and_scans(edits, "[4, 4]") == ([(4, 40)], 1)
+  edits.delete(2)
+  expect entries_and_scans(edits, "[1, 2]") == ([(1, 10)], 1)
+}
