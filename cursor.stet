@@ -76,6 +76,13 @@ pub fn Cursor.next<K: Owned + Copy, V: Owned + Copy, E>(
     }
   }
 
+  // If the rest of its range is empty, it gives none, even with a scan that always fails.
+  claim every source: Source<K, V> {
+    if (old self).reads(source, overlay, scan) and overlay.order.is_empty(old @rest) {
+      succeeds and result is none
+    }
+  }
+
   // It never holds more of the source than the scan's largest page.
   claim every limit: Size {
     if has_pages_within(scan, limit) and old @ahead.entries.size <= limit {
@@ -486,14 +493,11 @@ spec fn Overlay.skips_nothing(
   start: Bound<K>,
   source: Source<K, V>,
 ) -> Bool {
-  (every key: K {
-    if @order.has_reached(key, start) { @order.has_reached(key, range.start) }
-  })
-    and every entry: (K, V) {
-      if @shows(entry, source) and @order.is_within(entry.0, range) {
-        @order.has_reached(entry.0, start)
-      }
+  not @order.is_lower(start.as_start(), range.start.as_start()) and every entry: (K, V) {
+    if @shows(entry, source) and @order.is_within(entry.0, range) {
+      @order.has_reached(entry.0, start)
     }
+  }
 }
 
 // Whether these are all the entries that a range shows, as far as the last of them.

@@ -267,6 +267,10 @@ pub data AnySource {
   try_scan: fn(KeyRange<Int>) -> List<(Int, Int)>?,
 }
 
+fn AnySource.scan(self, range: KeyRange<Int>) -> List<(Int, Int)> {
+  @try_scan(range) else fail SourceDown {}
+}
+
 pub fn get_from_any(edits: Overlay<Int, Int>, key: Int, source: AnySource) -> Int? {
   edits.get(key, wanted => source.try_lookup(wanted) else fail SourceDown {})
 }
@@ -276,7 +280,10 @@ pub fn next_from_any(
   edits: Overlay<Int, Int>,
   source: AnySource,
 ) -> (Int, Int)? {
-  cursor.next(edits, range => source.try_scan(range) else fail SourceDown {})
+  // The scan is never given an empty range, whatever it has returned before.
+  claim before AnySource.scan(_, asked) { not edits.key_order().is_empty(asked) }
+
+  cursor.next(edits, range => source.scan(range))
 }
 
 pub fn entries_from_any(
@@ -284,7 +291,9 @@ pub fn entries_from_any(
   range: KeyRange<Int>,
   source: AnySource,
 ) -> List<(Int, Int)> {
-  edits.entries(range, rest => source.try_scan(rest) else fail SourceDown {})
+  claim before AnySource.scan(_, asked) { not edits.key_order().is_empty(asked) }
+
+  edits.entries(range, rest => source.scan(rest))
 }
 
 // The other claims assume a valid comparison, so they'd say nothing if none were. `ascending` is.

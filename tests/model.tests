@@ -68,6 +68,7 @@ type PageSize = Int where 1 <= it <= 4
 data Paging { size: PageSize, ignores_end: Bool }
 
 fn Store.scan(self, range: KeyRange<Int>, paging: Paging) -> List<(Int, Int)> {
+  expect not is_empty(range, @sorting)
   rows = @rows_in(if paging.ignores_end { KeyRange { start: range.start } } else { range })
   copy rows.first_items(paging.size)
 }
