@@ -14,6 +14,7 @@ None.
 8. Just after I forget a key, no entry of the change set covers it, and reading it gives what my lookup does.
 9. Forgetting a key doesn't change what a read, iteration or a commit gives for any other key.
 10. The documentation's examples run as shown, and change no key outside the range or the change set that they're given.
+11. My scan is never given an empty range.
 
 ## Other rules
 - "Net" means each key's last surviving write. A commit never reads the source, so it may delete a key that the source lacks, or put a value that it already has.
@@ -23,7 +24,6 @@ None.
 - A commit is allowed while savepoints are open, and keeps their writes.
 - A cursor that has returned none, or has failed, stays just after the last entry that it returned, and can be asked again.
 - Opening or releasing a savepoint, a refused rollback, deleting an empty range, or forgetting a key with no pending change doesn't make a failed step start again.
-- If I iterate over an empty range, `scan` is still given it, unless it starts in a deleted range.
 - An end that would panic as a written key panics even if its range is empty. So does a key that I forget, even if it has no pending change.
 - Iteration only goes forward, in the comparison's order.
 - A copy of an overlay is independent, and starts with the same savepoints open.

@@ -2,7 +2,7 @@
 //
 // The source is read a page at a time, through the caller's `scan`. Given a range, that returns the
 // source's first entries in it, in key order: at least one if there are any, and otherwise as many
-// as it likes. It may ignore the range's end.
+// as it likes. It may ignore the range's end, and is never given an empty range.
 
 part of overlay
 
@@ -127,6 +127,7 @@ pub fn Cursor.next<K: Owned + Copy, V: Owned + Copy, E>(
     if ahead.entries.is_empty()
         and not ahead.is_complete
         and not is_inside_range(rest.start, change, has_passed_range, overlay.order) {
+      if overlay.order.is_empty(rest) { return none }
       @retry = Retry { start: rest.start, revision: overlay.revision }
       ahead = ReadAhead.of(scan(rest), rest.start, overlay.order)
       @retry = none
