@@ -151,3 +151,27 @@ test "nor does it keep them from one failed step to the next" {
 
   expect first == rounds - 1
 }
+
+// Returns a page of 100 of the keys 0 to 49,999, each with an empty list.
+fn scan_lists(range: KeyRange<Int>) -> List<(Int, List<Text>)> {
+  first = match range.start {
+    :unbounded => 0
+    :including(key) => key
+    :excluding(key) => key + 1
+  }
+
+  List.filled_by((50_000 - first).clamp(0, 100), n => (first + n, List<Text>()))
+}
+
+test "a large pending value doesn't slow iteration over the keys before it" {
+  texts = List.filled_by(10_000, n => "text {n}")
+  var edits = Overlay<Int, List<Text>>.new(ascending)
+  edits.put(50_000, texts)
+
+  one_second = tasks.Limits { cpu: :total(1s) }
+  range = KeyRange<Int> { start: :including(0), end: :excluding(50_000) }
+  expect tasks.isolated(one_second, () => edits.entries(range, scan_lists).size) == 50_000
+
+  entries = tasks.isolated(one_second, () => edits.entries(scan_lists))
+  expect entries.size == 50_001 and entries.last() == (50_000, texts)
+}
