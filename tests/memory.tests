@@ -2,7 +2,7 @@
 // by each round. The claims count items, so they wouldn't see a new field, or a list that's emptied
 // but keeps its room.
 
-import overlay { Cursor, KeyRange, Overlay, ascending }
+import overlay { Bound, Cursor, KeyRange, Overlay, ascending }
 import tasks
 
 const limits = tasks.Limits { memory: 1 << 20 }
@@ -174,4 +174,50 @@ test "a large pending value doesn't slow iteration over the keys before it" {
 
   entries = tasks.isolated(one_second, () => edits.entries(scan_lists))
   expect entries.size == 50_001 and entries.last() == (50_000, texts)
+}
+
+type SmallKey = Int where 0 <= it < 8
+type End = unbounded | including(SmallKey) | excluding(SmallKey)
+type Write = put(SmallKey) | delete(SmallKey) | delete_range(End, End)
+
+fn End.bound(self) -> Bound<Int> {
+  match self {
+    :unbounded => :unbounded
+    :including(key) => :including(key)
+    :excluding(key) => :excluding(key)
+  }
+}
+
+fn range_between(start: End, end: End) -> KeyRange<Int> {
+  KeyRange { start: start.bound(), end: end.bound() }
+}
+
+fn scan_few(range: KeyRange<Int>) -> List<(Int, Text)> { scan(range).filter(row => row.0 < 6) }
+
+// One copy of the value would pass the limit, so this needs no clock.
+test "no step copies a pending value that it doesn't return" (
+  writes: List<Write>,
+  huge_key: SmallKey,
+  start: End,
+  end: End,
+) {
+  var edits = Overlay<Int, Text>.new(ascending)
+  for write in writes {
+    match write {
+      :put(key) => edits.put(key, "")
+      :delete(key) => edits.delete(key)
+      :delete_range(first, last) => edits.delete_range(range_between(first, last))
+    }
+  }
+
+  edits.put(huge_key, "x".repeat(limits.memory + 1))
+  range = range_between(start, end)
+  shown = edits.entries(range, scan_few)
+
+  // If the value isn't in the range, these include two steps that give none.
+  step_count = shown.find_where(entry => entry.0 == huge_key) else (shown.size + 2)
+  expect tasks.isolated(limits, () => {
+    var cursor = Cursor<Int, Text>.new(range)
+    for _ in 0..step_count { _ = cursor.next(edits, scan_few) }
+  }) succeeds
 }
