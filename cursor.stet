@@ -133,18 +133,14 @@ pub fn Cursor.next<K: Owned + Copy, V: Owned + Copy, E>(
       @retry = none
     }
 
-    next = try ahead.merge_next(change, overlay)
+    next = try ahead.merge_next(change, rest.end, overlay)
     match take next {
       :put(key, value) => {
-        if overlay.order.has_passed(key, rest.end) { return none }
         @rest.start = :excluding(key)
         @ahead = ahead
         return (key, value)
       }
-      :delete(key) => {
-        if overlay.order.has_passed(key, rest.end) { return none }
-        rest.start = :excluding(key)
-      }
+      :delete(key) => rest.start = :excluding(key)
       :delete_range(range) => {
         rest.start = try range.end.opposite()
         if overlay.order.is_empty(rest) { return none }
@@ -168,7 +164,7 @@ inline fn Overlay.first_change_from(self, start: Bound<K>) -> read Change<K, V>?
 // written key, but skipping that scan would change the scans of an overlay that has no ranges.
 fn is_inside_range<K: Owned, V: Owned>(
   start: Bound<K>,
-  next: Change<K, V>?,
+  next: read Change<K, V>?,
   has_passed_range: Bool,
   order: KeyOrder<K>,
 ) -> Bool {
@@ -216,16 +212,19 @@ fn ReadAhead.of(take page: List<(K, V)>, start: Bound<K>, order: KeyOrder<K>) ->
   ReadAhead { is_complete: entries.is_empty(), entries }
 }
 
-// Returns the earlier of the source's next entry and the next pending change. A change wins over
-// the entries that it covers, which are dropped.
+// Returns the earlier of the source's next entry and the next pending change, or none if that's a
+// key past `end`. A change wins over the entries that it covers, which are dropped. Its value may
+// be large, so it's only copied if it's returned.
 fn ReadAhead.merge_next<K: Owned + Copy, V: Owned + Copy>(
   edit self,
-  pending: Change<K, V>?,
+  pending: read Change<K, V>?,
+  end: Bound<K>,
   overlay: Overlay<K, V>,
 ) -> Change<K, V>? {
   claim @entries.size <= old @entries.size
+  claim if result is some(:put(key, _) | :delete(key)) { not overlay.order.has_passed(key, end) }
   claim every source: Source<K, V>, rest: KeyRange<K> {
-    if (old self).can_merge(pending, rest, source, overlay) {
+    if identical(rest.end, end) and (old self).can_merge(pending, rest, source, overlay) {
       match result {
         some(next) => overlay.merges_first(next, rest, source)
           and if next.end().opposite() is some(start) {
@@ -239,6 +238,7 @@ fn ReadAhead.merge_next<K: Owned + Copy, V: Owned + Copy>(
   order = overlay.order
   if pending is some(change)
       and not (@entries.last() is some(first) and change.starts_after(:below(first.0), order)) {
+    if change is :put(key, _) | :delete(key) and order.has_passed(key, end) { return none }
     while @entries.last() is some(stored) and change.ends_after(:below(stored.0), order) {
       invariant identical(@entries, (old @entries)[..@entries.size])
       invariant every at in @entries.size..old @entries.size {
@@ -252,7 +252,7 @@ fn ReadAhead.merge_next<K: Owned + Copy, V: Owned + Copy>(
   }
 
   (key, value) = try @entries.pop()
-  :put(key, value)
+  if order.has_passed(key, end) { none } else { :put(key, value) }
 }
 
 // Returns all the entries in a range, in key order. To stop early, or to go through more than fits
