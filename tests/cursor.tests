@@ -208,6 +208,78 @@ test "another overlay that has had as many writes shows the keys that a failed s
   expect walk.next() == (3, 30)
 }
 
+// The source has the keys 1 to 40,005, each with ten times its key as its value, in pages of 100.
+fn scan_many(range: KeyRange<Int>) -> List<(Int, Int)> {
+  first = match range.start {
+    :unbounded => 1
+    :including(key) => key
+    :excluding(key) => key + 1
+  }
+
+  List.filled_by((40_006 - first).clamp(0, 100), n => (first + n, 10 * (first + n)))
+}
+
+test "a cursor that has given none doesn't read its last deletions again" {
+  var edits = Overlay<Int, Int>.new(ascending), cursor = Cursor<Int, Int>.new()
+  for key in 6..=40_005 { edits.delete(key) }
+  for key in 1..=5 { expect cursor.next(edits, scan_many) == (key, 10 * key) }
+  expect cursor.next(edits, scan_many) is none
+
+  edits.release(edits.savepoint())
+  for _ in 0..1000 {
+    var scans = 0
+    entry = cursor.next(edits, range => {
+      scans += 1
+      scan_many(range)
+    })
+
+    expect entry is none and scans <= 1
+  }
+
+  edits.forget(30_000)
+  expect cursor.next(edits, scan_many) == (30_000, 300_000)
+  expect cursor.next(edits, scan_many) is none
+}
+
+// The source has the keys 1 to 9, and 7, 8 and 9 are deleted after `start`. The cursor has given
+// the others, and then none twice.
+fn finished_walk() -> Walk {
+  rows = List.filled_by(9, n => (n + 1, 10 * (n + 1)))
+  var edits = Overlay<Int, Int>.new(ascending, id: 1)
+  start = edits.savepoint()
+  for key in 7..=9 { edits.delete(key) }
+  var walk = Walk { source: Flaky { rows, page_size: 2, failing: [] }, edits, start }
+  for key in 1..=6 { expect walk.next() == (key, 10 * key) }
+  for _ in 0..2 { expect walk.next() is none }
+  walk
+}
+
+type Undoing = rollback | discard | new_overlay
+
+test "a cursor that has given none sees its last deletions undone" {
+  var walk = finished_walk()
+  match each(Undoing.all) {
+    :rollback => walk.edits.rollback(walk.start)
+    :discard => walk.edits.discard()
+    :new_overlay => walk.edits = Overlay.new(ascending, id: 2)
+  }
+
+  expect walk.next() == (7, 70)
+}
+
+test "a cursor that has given none sees a put after its last entry, and not one before it" {
+  var walk = finished_walk()
+  (key, expected) = each((8, some((8, 88))), (2, none))
+  walk.edits.put(key, 11 * key)
+  expect walk.next() == expected
+}
+
+test "a cursor that has given none sees a key that's forgotten after its last entry" {
+  var walk = finished_walk()
+  walk.edits.forget(9)
+  expect walk.next() == (9, 90)
+}
+
 test "a scan that breaks the order is refused" {
   edits = edited()
   expect edits.entries(_ => [(2, 0), (1, 0)]) fails ScanOutOfOrder {}
