@@ -95,9 +95,21 @@ pub fn Cursor.next<K: Owned + Copy, V: Owned + Copy, E>(
     (old self).may_look_from(start, overlay.order)
   }
 
-  // So does a step that goes on after this one has failed.
+  // So does a step that goes on after this one has failed or given none.
   claim if @retry is some(retry) { (old self).may_look_from(retry.start, overlay.order) }
-  claim (@retry is not none) == fails
+  claim (@retry is none) == (succeeds and result is not none)
+
+  // A step that gives none leaves no deletions for the next one to walk.
+  claim if overlay.has_valid_order() and succeeds and result is none {
+    @retry is some(retry)
+      and retry.revision == overlay.revision
+      and overlay.has_nothing_to_pass(KeyRange { start: retry.start, end: @rest.end })
+  }
+
+  // If the overlay hasn't changed, it never goes back over what the last step passed.
+  claim before Overlay<K, V>.first_change_from(_, start) {
+    if overlay.has_valid_order() { not (old self).has_walked_past(start, overlay) }
+  }
 
   if not @is_in_transaction_of(overlay) {
     @ahead = ReadAhead {}
@@ -375,6 +387,24 @@ spec fn Cursor.may_look_from(self, start: Bound<K>, order: KeyOrder<K>) -> Bool 
     or (@retry is some(retry) and identical(start, retry.start))
     or (start is :excluding(key) and not order.has_passed(key, @rest.end))
     or not order.is_empty(KeyRange { start, end: @rest.end })
+}
+
+// Whether the last step got beyond a start without finding an entry, in the overlay as it is now.
+spec fn Cursor.has_walked_past(self, start: Bound<K>, overlay: Overlay<K, V>) -> Bool {
+  @is_in_transaction_of(overlay)
+    and @retry is some(retry)
+    and retry.revision == overlay.revision
+    and overlay.order.is_lower(start.as_start(), retry.start.as_start())
+}
+
+// Whether the only change to a range's keys, if there's any, is a deleted range that reaches its
+// end.
+spec fn Overlay.has_nothing_to_pass(self, range: KeyRange<K>) -> Bool {
+  every key: K {
+    if @order.is_within(key, range) and @entry_at(:below(key)) is some(change) {
+      change is :delete_range(_) and not @order.is_lower(change.high(), range.end.as_end())
+    }
+  }
 }
 
 // Whether the cursor's page is the source's, and going on from a failed scan would miss nothing.

@@ -200,6 +200,7 @@ data Trial {
   // If the cursor's last step failed and nothing has changed since, what its tries have asked for.
   given: List<KeyRange<Int>> = [],
   failed: KeyRange<Int>? = none,
+  is_finished: Bool = false,  // The cursor has given none, and nothing has changed since.
 }
 
 fn Trial.new(sorting: Sorting, keys: [SmallKey], paging: Paging) -> Trial {
@@ -309,6 +310,7 @@ fn Trial.advance(edit self, fault: Fault?) {
     if asked.is_empty() and @failed is some(failed) { expect range == failed }
     expect not @given.has(range)
     asked.push(range)
+    expect not @is_finished or asked.size == 1
     if fault is some(due) and asked.size > due.good_pages {
       if due.is_out_of_order { return [(0, 0), (0, 0)] }
       fail SourceDown {}
@@ -328,6 +330,7 @@ fn Trial.advance(edit self, fault: Fault?) {
   expect entry == @source.after(@writes).rows_in(@unvisited).first()
   if entry is some((key, _)) { @unvisited.start = :excluding(key) }
   @forget_tries()
+  @is_finished = entry is none
 }
 
 fn Trial.may_restart_cursor(self, step: Step) -> Bool {
@@ -343,6 +346,7 @@ fn Trial.may_restart_cursor(self, step: Step) -> Bool {
 fn Trial.forget_tries(edit self) {
   @given.clear()
   @failed = none
+  @is_finished = false
 }
 
 fn Trial.counting_back(self, back: u8) -> Int? {
@@ -524,6 +528,24 @@ test "a cursor agrees with the model when its scans fail among deletions" (
   }
 
   trial.run([:advance_cursor])
+}
+
+// Nor do they often take a cursor to its end. Here any step may come after that.
+test "a cursor agrees with the model after it has given none" (
+  sorting: Sorting,
+  paging: Paging,
+  deleted: List<SmallKey>,
+  start: SmallBound,
+  end: SmallBound,
+  steps: List<Step>,
+) {
+  var trial = Trial.new(sorting, List<SmallKey>.filled_by(key_count, key => key), paging)
+  trial.run([:savepoint, :new_cursor(start, end)])
+  trial.run(deleted.map(key => :delete(key)))
+  for step in steps {
+    while not trial.is_finished { trial.advance(none) }
+    trial.run([step, :advance_cursor])
+  }
 }
 
 fn random_step(edit rng: random.Rng) -> Step {
