@@ -7,7 +7,7 @@ None.
 1. My source is never changed behind my back. Only I change it, by applying a change set.
 2. Applying the change set gives me what I'd get by making the surviving writes directly, in order. Forgetting a key leaves none of my earlier writes surviving for that key. No two of its entries cover the same key, so I can apply them in any order.
 3. A read shows me what the source would hold after that commit.
-4. Iteration shows me exactly those entries, each once and in key order. A cursor's step gives me the first entry that the overlay shows now in the rest of its range, whatever failed before it.
+4. Iteration shows me exactly those entries, each once and in key order. A cursor's step gives me the first entry that the overlay shows now in the rest of its range, whatever failed before it, and even after it has given none.
 5. Rolling back gives me exactly the view and the change set that I had at the savepoint, even for a key that I've forgotten since, and releasing one loses none of my writes.
 6. A stale savepoint is refused, and nothing changes. One from an overlay with another id is stale.
 7. Memory grows with my writes and the keys that I forget, and not with the source, with how much of it I read or with how many keys a range hides. A cursor holds no more of the source than one page.
@@ -23,7 +23,7 @@ None.
 - If I ask what a commit would do to a key in a deleted range, I get a plain deletion, spelled as I asked.
 - A commit is allowed while savepoints are open, and keeps their writes.
 - A cursor that has returned none, or has failed, stays just after the last entry that it returned, and can be asked again.
-- Opening or releasing a savepoint, a refused rollback, deleting an empty range, or forgetting a key with no pending change doesn't make a failed step start again.
+- Opening or releasing a savepoint, a refused rollback, deleting an empty range, or forgetting a key with no pending change doesn't make a step that failed or gave none start again.
 - An end that would panic as a written key panics even if its range is empty. So does a key that I forget, even if it has no pending change.
 - Iteration only goes forward, in the comparison's order.
 - A copy of an overlay is independent, and starts with the same savepoints open.

@@ -13,7 +13,7 @@ part of overlay
 pub type Cursor<K: Owned + Copy, V: Owned + Copy> {
   rest: KeyRange<K>,  // The keys after the last one that was returned.
   ahead: ReadAhead<K, V> = ReadAhead {},
-  retry: Retry<K>? = none,  // This is none unless the last step failed.
+  retry: Retry<K>? = none,  // This is none unless the last step failed or gave none.
   // The overlay's id and its count of transactions, at the last step.
   overlay_id: Int? = none,
   transaction: Int = 0,
@@ -23,8 +23,8 @@ pub type Cursor<K: Owned + Copy, V: Owned + Copy> {
 // The source's next entries, last first. If `is_complete`, the range has no others.
 type ReadAhead<K: Owned, V: Owned> { entries: List<(K, V)> = [], is_complete: Bool = false }
 
-// Where a scan that failed was to start. At that revision of the overlay, any keys between the
-// cursor and there were deleted.
+// How far a step had got when it failed or gave none. At that revision of the overlay, any keys
+// between the cursor and there were deleted.
 type Retry<K: Owned> { start: Bound<K>, revision: Int }
 
 // A scan returned a key that was before its range, or that wasn't after the key before it. Carrying
@@ -47,8 +47,8 @@ pub fn Cursor.new(take range: KeyRange<K> = KeyRange {}) -> Cursor<K, V> {
 }
 
 // Returns the next entry that the overlay shows now, or none if the range has no more. A call that
-// fails doesn't move the cursor, so it can be tried again. That goes on from the scan that failed,
-// unless the overlay has changed since.
+// fails or gives none doesn't move the cursor, so it can be tried again. That goes on from where it
+// stopped, unless the overlay has changed since.
 pub fn Cursor.next<K: Owned + Copy, V: Owned + Copy, E>(
   edit self,
   overlay: Overlay<K, V>,
@@ -139,13 +139,13 @@ pub fn Cursor.next<K: Owned + Copy, V: Owned + Copy, E>(
     if ahead.entries.is_empty()
         and not ahead.is_complete
         and not is_inside_range(rest.start, change, has_passed_range, overlay.order) {
-      if overlay.order.is_empty(rest) { return none }
+      if overlay.order.is_empty(rest) { break }
       @retry = Retry { start: rest.start, revision: overlay.revision }
       ahead = ReadAhead.of(scan(rest), rest.start, overlay.order)
       @retry = none
     }
 
-    next = try ahead.merge_next(change, rest.end, overlay)
+    next = ahead.merge_next(change, rest.end, overlay) else break
     match take next {
       :put(key, value) => {
         @rest.start = :excluding(key)
@@ -154,12 +154,16 @@ pub fn Cursor.next<K: Owned + Copy, V: Owned + Copy, E>(
       }
       :delete(key) => rest.start = :excluding(key)
       :delete_range(range) => {
-        rest.start = try range.end.opposite()
-        if overlay.order.is_empty(rest) { return none }
+        start = range.end.opposite() else break
+        if not overlay.order.is_lower(start.as_start(), rest.end.as_end()) { break }
+        rest.start = start
         has_passed_range = true
       }
     }
   }
+
+  @retry = Retry { start: rest.start, revision: overlay.revision }
+  none
 }
 
 inline fn Overlay.first_change_from(self, start: Bound<K>) -> read Change<K, V>? {
@@ -380,7 +384,7 @@ spec fn Source.is_read_by<K: Owned, V: Owned, E>(
   }
 }
 
-// Whether a start is the cursor's, its failed scan's, just after a key that isn't past its end, or
+// Whether a start is the cursor's, its retry's, just after a key that isn't past its end, or
 // after a deleted range with some of the cursor's range still to come.
 spec fn Cursor.may_look_from(self, start: Bound<K>, order: KeyOrder<K>) -> Bool {
   identical(start, @rest.start)
@@ -407,7 +411,7 @@ spec fn Overlay.has_nothing_to_pass(self, range: KeyRange<K>) -> Bool {
   }
 }
 
-// Whether the cursor's page is the source's, and going on from a failed scan would miss nothing.
+// Whether the cursor's page is the source's, and going on from its retry would miss nothing.
 internal spec fn Cursor.is_in_step(self, source: Source<K, V>, overlay: Overlay<K, V>) -> Bool {
   @ahead.is_at(@rest, source, overlay.order)
     and (@retry is not some(retry)
