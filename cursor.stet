@@ -251,6 +251,17 @@ fn ReadAhead.merge_next<K: Owned + Copy, V: Owned + Copy>(
     }
   }
 
+  // If a step ends here, it has passed all the deletions that it can.
+  claim every start: Bound<K> {
+    if overlay.has_valid_order()
+        and overlay.is_first_change(pending, start)
+        and (result is none
+          or (result is some(:delete_range(range))
+            and not overlay.order.is_lower(range.end.as_end(), end.as_end()))) {
+      overlay.has_nothing_to_pass(KeyRange { start, end })
+    }
+  }
+
   order = overlay.order
   if pending is some(change)
       and not (@entries.last() is some(first) and change.starts_after(:below(first.0), order)) {
@@ -404,6 +415,8 @@ spec fn Cursor.has_walked_past(self, start: Bound<K>, overlay: Overlay<K, V>) ->
 // Whether the only change to a range's keys, if there's any, is a deleted range that reaches its
 // end.
 spec fn Overlay.has_nothing_to_pass(self, range: KeyRange<K>) -> Bool {
+  opaque
+
   every key: K {
     if @order.is_within(key, range) and @entry_at(:below(key)) is some(change) {
       change is :delete_range(_) and not @order.is_lower(change.high(), range.end.as_end())
