@@ -22,7 +22,6 @@ None.
 - A range from a key to itself is a plain deletion, spelled as its start is.
 - If I ask what a commit would do to a key in a deleted range, I get a plain deletion, spelled as I asked.
 - A commit is allowed while savepoints are open, and keeps their writes.
-- A cursor that has returned none, or has failed, stays just after the last entry that it returned, and can be asked again.
 - Opening or releasing a savepoint, a refused rollback, deleting an empty range, or forgetting a key with no pending change doesn't make a step that failed or gave none start again.
 - An end that would panic as a written key panics even if its range is empty. So does a key that I forget, even if it has no pending change.
 - Iteration only goes forward, in the comparison's order.

@@ -1,4 +1,5 @@
 # Reviews
+Each describes the commit that it names. The first one's gap 6 and the finished cursor in its gap 5 have since been mended, and so have the second one's two bugs and its gap 1. The owner accepted the other gaps.
 
 ## 2027-01-06, at 73ad731
 **No bug was found in the code.** One line of README.md could lose data, and has been corrected.
