@@ -1,8 +1,8 @@
 // Runs a million writes, a million nested savepoints, 200,000 ranges and as many forgotten keys
-// over a source of ten million entries, checks the answers, and prints how long each part took. The
-// source is computed, so it takes no memory.
+// over a source of ten million entries, checks the answers, and prints how long each part took.
 
 import overlay { Cursor, KeyRange, Overlay, ascending }
+import ../tests/source { Source, SourceDown }
 
 const write_count = 1_000_000
 const range_count = 200_000
@@ -11,22 +11,17 @@ const source_size = 10_000_000
 const page_size = 256
 
 data WrongAnswer { part: Text }
-data SourceDown {}
 
-// The source has the even keys from 0 up, each with the value 1.
-fn lookup(key: Int) -> Int? {
-  if key % 2 == 0 and 0 <= key < 2 * source_size { 1 } else { none }
+// The source has the even keys from 0 up.
+fn evens() -> Source {
+  Source { first: 0, last: 2 * (source_size - 1), gap: 2, page_size }
 }
 
-fn scan(range: KeyRange<Int>) -> List<(Int, Int)> {
-  first = match range.start {
-    :unbounded => 0
-    :including(key) => key.ceil_div(2)
-    :excluding(key) => key / 2 + 1
-  }
+fn lookup(key: Int) -> Int? { evens().lookup(key) }
+fn scan(range: KeyRange<Int>) -> List<(Int, Int)> { evens().scan(range) }
 
-  List.filled_by((source_size - first).clamp(0, page_size), n => (2 * (first + n), 1))
-}
+// What the source's first `count` values add up to.
+fn sum_of_values(count: Int) -> Int { 10 * count * (count - 1) }
 
 // Visits each number below `count` once, in a scattered order.
 fn scattered(n: Int, count: Int = write_count) -> Int { n * 618_033 % count }
@@ -47,13 +42,13 @@ fn main() {
   run_part("reads", () => {
     var total = 0
     for n in 0..write_count { total += edits.get(scattered(n), lookup) else 0 }
-    total == write_count / 2 * 3
+    total == sum_of_values(write_count / 2) + write_count
   })
 
   run_part("iteration", () => {
     var cursor = Cursor<Int, Int>.new(), total = 0
     while cursor.next(edits, scan) is some((_, value)) { total += value }
-    total == source_size + 2 * write_count
+    total == sum_of_values(source_size) + 2 * write_count
   })
 
   start = edits.savepoint()
@@ -68,7 +63,7 @@ fn main() {
 
   run_part("rollback", () => {
     edits.rollback(start)
-    edits.get(0, lookup) == 1
+    edits.get(0, lookup) == 0
   })
 
   run_part("commit", () => edits.commit().size == write_count)
@@ -76,17 +71,11 @@ fn main() {
   for n in 0..write_count { edits.delete(2 * n) }
   run_part("a run of deletions, with every other scan failing", () => {
     page_count = write_count / page_size + 1
-    var cursor = Cursor<Int, Int>.new(), scans = 0
+    var cursor = Cursor<Int, Int>.new(), source = Source { ..evens(), fails_every: 2 }
     for _ in 0..page_count {
-      entry = cursor.next(edits, range => {
-        scans += 1
-        if scans % 2 == 0 { fail SourceDown {} }
-        scan(range)
-      }) catch SourceDown(_) {
-        continue
-      }
+      entry = cursor.next(edits, range => source.scan(range)) catch SourceDown(_) { continue }
 
-      return entry == (2 * write_count, 1) and scans == 2 * page_count - 1
+      return entry == (2 * write_count, 20 * write_count) and source.scans == 2 * page_count - 1
     }
 
     false
@@ -170,12 +159,8 @@ fn run_forgetting() {
   run_part("forgetting scattered keys in a range, and at most a scan for each", () => {
     edits.delete_range(KeyRange {})
     for n in 0..forget_count { edits.forget(8 * scattered(n, forget_count)) }
-    var scans = 0
-    entries = edits.entries(range => {
-      scans += 1
-      scan(range)
-    })
-
-    entries == List.filled_by(forget_count, n => (8 * n, 1)) and scans <= forget_count
+    var source = evens()
+    entries = edits.entries(range => source.scan(range))
+    entries == List.filled_by(forget_count, n => (8 * n, 80 * n)) and source.scans <= forget_count
   })
 }

@@ -1,19 +1,12 @@
 import overlay { Bound, Cursor, KeyRange, Overlay, Savepoint, ScanOutOfOrder, ascending }
+import ./source { Source, SourceDown }
 
-type SourceDown {}
-
-// A source that has the keys 0, 10, 20 and so on below `limit`, each with the value 0. It ignores
-// the range's end.
-fn scan_tens(range: KeyRange<Int>, limit: Int = 50, page_size: Int = 2) -> List<(Int, Int)> {
-  first = match range.start {
-    :unbounded => 0
-    :including(key) => max(key, 0).round_up(10)
-    :excluding(key) => max(key + 1, 0).round_up(10)
-  }
-
-  List.filled_by(page_size, n => (first + n * 10, 0)).filter(entry => entry.0 < limit)
+// The keys 0, 10, 20 and so on.
+fn tens(last: Int = 40, page_size: Int = 2) -> Source {
+  Source { first: 0, last, gap: 10, page_size }
 }
 
+fn scan_tens(range: KeyRange<Int>) -> List<(Int, Int)> { tens().scan(range) }
 fn scan_broken(_range: KeyRange<Int>) -> List<(Int, Int)> { fail SourceDown {} }
 
 fn edited() -> Overlay<Int, Int> {
@@ -29,8 +22,8 @@ fn edited() -> Overlay<Int, Int> {
 
 test "changes are merged with the source, whatever its page size" {
   page_size = each(1..7)
-  entries = edited().entries(range => scan_tens(range, 50, page_size))
-  expect entries == [(-5, 1), (0, 0), (20, 2), (25, 3), (30, 0), (40, 0), (99, 4)]
+  entries = edited().entries(range => tens(page_size: page_size).scan(range))
+  expect entries == [(-5, 1), (0, 0), (20, 2), (25, 3), (30, 300), (40, 400), (99, 4)]
 }
 
 fn keys_between(start: Bound<Int>, end: Bound<Int>) -> List<Int> {
@@ -56,7 +49,7 @@ test "a cursor sees the writes and rollbacks ahead of it" {
   expect cursor.next(edits, scan_tens) == (5, 2)
   expect cursor.next(edits, scan_tens) is none
   edits.rollback(start)
-  expect cursor.next(edits, scan_tens) == (20, 0)
+  expect cursor.next(edits, scan_tens) == (20, 200)
 }
 
 // Returns all of a range's rows, as one page.
@@ -110,30 +103,20 @@ test "a scan's failure is passed on, and the cursor can carry on afterward" {
   expect cursor.next(edits, scan_tens) == (20, 2)
 }
 
-// A source that counts its scans, and fails those whose numbers from 1 are in `failing`.
-data Flaky { rows: List<(Int, Int)>, page_size: Size, failing: List<Int>, scans: Int = 0 }
-
-fn Flaky.scan(edit self, range: KeyRange<Int>) -> List<(Int, Int)> {
-  @scans += 1
-  if @failing.has(@scans) { fail SourceDown {} }
-  copy scan_rows(@rows, range).first_items(@page_size)
-}
-
 test "asking again gets past a long run of deletions" {
-  rows = List.filled_by(20_005, key => (key, 1))
-  var source = Flaky { rows, page_size: 100, failing: [100, 200, 300] }
+  var source = Source { first: 0, last: 20_004, page_size: 100, fails_every: 100 }
   var edits = Overlay<Int, Int>.new(ascending), cursor = Cursor<Int, Int>.new()
   for key in 0..20_000 { edits.delete(key) }
   for _ in 0..2 {
     expect cursor.next(edits, range => source.scan(range)) fails SourceDown {}
   }
 
-  expect cursor.next(edits, range => source.scan(range)) == (20_000, 1)
+  expect cursor.next(edits, range => source.scan(range)) == (20_000, 200_000)
   expect source.scans == 203
 }
 
 data Walk {
-  source: Flaky,
+  source: Source,
   edits: Overlay<Int, Int>,
   start: Savepoint<Int, Int>,
   cursor: Cursor<Int, Int> = Cursor.new(),
@@ -144,12 +127,11 @@ fn Walk.next(edit self) -> (Int, Int)? { @cursor.next(@edits, range => @source.s
 // The source has the keys 1 to 6. 1 is deleted before `start`, and 2, 3 and 4 after it. The
 // cursor's first step has got past those, and failed on its third scan.
 fn failed_walk() -> Walk {
-  rows = [1, 2, 3, 4, 5, 6].map(key => (key, 10 * key))
   var edits = Overlay<Int, Int>.new(ascending, id: 1)
   edits.delete(1)
   start = edits.savepoint()
   for key in 2..=4 { edits.delete(key) }
-  var walk = Walk { source: Flaky { rows, page_size: 2, failing: [3] }, edits, start }
+  var walk = Walk { source: Source { last: 6, fails_every: 3 }, edits, start }
   expect walk.next() fails SourceDown {}
   walk
 }
@@ -194,8 +176,8 @@ test "a discard brings back the keys that a failed step had passed" {
 
 test "a failed step can be tried again after a commit" {
   var walk = failed_walk()
-  change_set = walk.edits.commit()
-  walk.source.rows.retain(row => not change_set.has(:delete(row.0)))
+  expect walk.edits.commit() == [:delete(1), :delete(2), :delete(3), :delete(4)]
+  walk.source.first = 5
   expect walk.next() == (5, 50)
 }
 
@@ -208,47 +190,34 @@ test "another overlay that has had as many writes shows the keys that a failed s
   expect walk.next() == (3, 30)
 }
 
-// The source has the keys 1 to 40,005, each with ten times its key as its value, in pages of 100.
-fn scan_many(range: KeyRange<Int>) -> List<(Int, Int)> {
-  first = match range.start {
-    :unbounded => 1
-    :including(key) => key
-    :excluding(key) => key + 1
-  }
-
-  List.filled_by((40_006 - first).clamp(0, 100), n => (first + n, 10 * (first + n)))
-}
-
 test "a cursor that has given none doesn't read its last deletions again" {
+  var source = Source { last: 40_005, page_size: 100 }
   var edits = Overlay<Int, Int>.new(ascending), cursor = Cursor<Int, Int>.new()
   for key in 6..=40_005 { edits.delete(key) }
-  for key in 1..=5 { expect cursor.next(edits, scan_many) == (key, 10 * key) }
-  expect cursor.next(edits, scan_many) is none
+  for key in 1..=5 {
+    expect cursor.next(edits, range => source.scan(range)) == (key, 10 * key)
+  }
+
+  expect cursor.next(edits, range => source.scan(range)) is none
 
   edits.release(edits.savepoint())
   for _ in 0..1000 {
-    var scans = 0
-    entry = cursor.next(edits, range => {
-      scans += 1
-      scan_many(range)
-    })
-
-    expect entry is none and scans <= 1
+    source.scans = 0
+    expect cursor.next(edits, range => source.scan(range)) is none and source.scans <= 1
   }
 
   edits.forget(30_000)
-  expect cursor.next(edits, scan_many) == (30_000, 300_000)
-  expect cursor.next(edits, scan_many) is none
+  expect cursor.next(edits, range => source.scan(range)) == (30_000, 300_000)
+  expect cursor.next(edits, range => source.scan(range)) is none
 }
 
 // The source has the keys 1 to 9, and 7, 8 and 9 are deleted after `start`. The cursor has given
 // the others, and then none twice.
 fn finished_walk() -> Walk {
-  rows = List.filled_by(9, n => (n + 1, 10 * (n + 1)))
   var edits = Overlay<Int, Int>.new(ascending, id: 1)
   start = edits.savepoint()
   for key in 7..=9 { edits.delete(key) }
-  var walk = Walk { source: Flaky { rows, page_size: 2, failing: [] }, edits, start }
+  var walk = Walk { source: Source {}, edits, start }
   for key in 1..=6 { expect walk.next() == (key, 10 * key) }
   for _ in 0..2 { expect walk.next() is none }
   walk
@@ -319,26 +288,20 @@ test "a refused page doesn't move the cursor, and none of it is kept" {
 
 test "a cursor only reads the pages that it needs" {
   edits = edited()
-  var cursor = Cursor<Int, Int>.new(), scans = 0
-  for _ in 0..5 {
-    _ = cursor.next(edits, range => {
-      scans += 1
-      scan_tens(range, limit: 1_000_000_000)
-    })
-  }
-
-  expect scans == 2
+  var cursor = Cursor<Int, Int>.new(), source = tens(last: 1_000_000_000)
+  for _ in 0..5 { _ = cursor.next(edits, range => source.scan(range)) }
+  expect source.scans == 2
 }
 
 test "writes and savepoints don't make a cursor read its page again" {
   var edits = edited(), cursor = Cursor<Int, Int>.new()
   edits.discard()
-  expect cursor.next(edits, range => scan_tens(range, page_size: 5)) == (0, 0)
+  expect cursor.next(edits, range => tens(page_size: 5).scan(range)) == (0, 0)
   start = edits.savepoint()
   edits.put(5, 1)
   edits.rollback(start)
   edits.release(start)
-  expect cursor.next(edits, scan_broken) == (10, 0)
+  expect cursor.next(edits, scan_broken) == (10, 100)
 }
 
 // Returns the ranges that `entries` asks the source for.
@@ -346,7 +309,7 @@ fn ranges_scanned(edits: Overlay<Int, Int>, range: KeyRange<Int>) -> List<KeyRan
   var asked = List<KeyRange<Int>>()
   _ = edits.entries(range, rest => {
     asked.push(rest)
-    scan_tens(rest, limit: 1_000_000_000)
+    tens(last: 1_000_000_000).scan(rest)
   })
 
   asked
@@ -369,11 +332,6 @@ test "the source isn't read for the deletions after a range" {
 }
 
 test "a source that has run out isn't asked again for each change" {
-  var scans = 0
-  entries = edited().entries(_ => {
-    scans += 1
-    []
-  })
-
-  expect entries.size == 4 and scans == 1
+  var empty = Source { first: 1, last: 0 }
+  expect edited().entries(range => empty.scan(range)).size == 4 and empty.scans == 1
 }

@@ -4,6 +4,7 @@
 
 import overlay { Bound, Cursor, KeyRange, Overlay, ascending }
 import tasks
+import ./source { Source, SourceDown }
 
 const limits = tasks.Limits { memory: 1 << 20 }
 const rounds = 1000
@@ -56,7 +57,7 @@ test "a forgotten key leaves nothing behind" {
   }) succeeds
 }
 
-test "nor does one that had no change, even in a savepoint" {
+test "forgetting a key that had no change leaves nothing behind, even in a savepoint" {
   expect tasks.isolated(limits, () => {
     var edits = Overlay<Text, Text>.new(ascending)
     _ = edits.savepoint()
@@ -78,22 +79,18 @@ test "an overlay gives back the undo log's room when its last savepoint ends" {
   }) succeeds
 }
 
-// The source has a large value for each key from 0 to `rounds`, in pages of four.
-fn scan(range: KeyRange<Int>) -> List<(Int, Text)> {
-  first = match range.start {
-    :unbounded => 0
-    :including(key) => key
-    :excluding(key) => key + 1
-  }
+// Has a key for each round.
+fn large_source() -> Source { Source { first: 0, last: rounds - 1, page_size: 4 } }
 
-  List.filled_by((rounds - first).clamp(0, 4), n => (first + n, large_value()))
+fn scan_large(range: KeyRange<Int>) -> List<(Int, Text)> {
+  large_source().scan_with(range, _ => large_value())
 }
 
 test "reading the whole source keeps none of it" {
   seen = tasks.isolated(limits, () => {
     edits = Overlay<Int, Text>.new(ascending)
     var cursor = Cursor<Int, Text>.new(), count = 0
-    while cursor.next(edits, scan) is some((key, value)) {
+    while cursor.next(edits, scan_large) is some((key, value)) {
       if edits.get(key, _ => large_value()) == value { count += 1 }
     }
 
@@ -107,7 +104,7 @@ test "a cursor keeps none of the deleted entries that it skips" {
   first = tasks.isolated(limits, () => {
     var edits = Overlay<Int, Text>.new(ascending)
     for key in 0..rounds - 1 { edits.delete(key) }
-    Cursor<Int, Text>.new().next(edits, scan)?.0
+    Cursor<Int, Text>.new().next(edits, scan_large)?.0
   })
 
   expect first == rounds - 1
@@ -119,27 +116,25 @@ test "a range keeps none of the entries that it hides, or the writes that it rep
     for key in 0..rounds - 1 {
       edits.put(key, large_value())
       edits.delete_range(KeyRange { end: :including(key) })
-      _ = Cursor<Int, Text>.new().next(edits, scan)
+      _ = Cursor<Int, Text>.new().next(edits, scan_large)
     }
 
-    Cursor<Int, Text>.new().next(edits, scan)?.0
+    Cursor<Int, Text>.new().next(edits, scan_large)?.0
   })
 
   expect first == rounds - 1
 }
 
-data SourceDown {}
-
-test "nor does it keep them from one failed step to the next" {
+test "a cursor keeps no deleted entries from one failed step to the next" {
   first = tasks.isolated(limits, () => {
-    var edits = Overlay<Int, Text>.new(ascending), cursor = Cursor<Int, Text>.new(), scans = 0
+    var edits = Overlay<Int, Text>.new(ascending), cursor = Cursor<Int, Text>.new()
+    var source = Source { ..large_source(), fails_every: 2 }
     for key in 0..rounds - 1 { edits.delete(key) }
     for _ in 0..rounds {
-      entry = cursor.next(edits, range => {
-        scans += 1
-        if scans % 2 == 0 { fail SourceDown {} }
-        scan(range)
-      }) catch SourceDown(_) {
+      entry = cursor.next(
+        edits,
+        range => source.scan_with(range, _ => large_value()),
+      ) catch SourceDown(_) {
         continue
       }
 
@@ -152,15 +147,8 @@ test "nor does it keep them from one failed step to the next" {
   expect first == rounds - 1
 }
 
-// Returns a page of 100 of the keys 0 to 49,999, each with an empty list.
 fn scan_lists(range: KeyRange<Int>) -> List<(Int, List<Text>)> {
-  first = match range.start {
-    :unbounded => 0
-    :including(key) => key
-    :excluding(key) => key + 1
-  }
-
-  List.filled_by((50_000 - first).clamp(0, 100), n => (first + n, List<Text>()))
+  Source { first: 0, last: 49_999, page_size: 100 }.scan_with(range, _ => List<Text>())
 }
 
 test "a large pending value doesn't slow iteration over the keys before it" {
@@ -192,7 +180,9 @@ fn range_between(start: End, end: End) -> KeyRange<Int> {
   KeyRange { start: start.bound(), end: end.bound() }
 }
 
-fn scan_few(range: KeyRange<Int>) -> List<(Int, Text)> { scan(range).filter(row => row.0 < 6) }
+fn scan_few(range: KeyRange<Int>) -> List<(Int, Text)> {
+  scan_large(range).filter(row => row.0 < 6)
+}
 
 // One copy of the value would pass the limit, so this needs no clock.
 test "no step copies a pending value that it doesn't return" (

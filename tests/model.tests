@@ -5,6 +5,7 @@ import overlay {
   Bound, Change, Cursor, KeyRange, Overlay, Savepoint, ScanOutOfOrder, StaleSavepoint,
 }
 import random
+import ./source { SourceDown }
 
 const key_count = 12
 
@@ -168,7 +169,6 @@ fn range_between(start: SmallBound, end: SmallBound) -> KeyRange<Int> {
 // A scan that gives some pages, and then fails or gives one that's out of order.
 type PageCount = Int where 0 <= it <= 2
 data Fault { good_pages: PageCount, is_out_of_order: Bool }
-data SourceDown {}
 
 // A rollback or a release says how many savepoints to count back from the newest.
 type Step =

@@ -4,10 +4,9 @@
 // excludes it, and * is an open end.
 
 import overlay { Bound, Change, Cursor, KeyRange, Overlay, Savepoint, ascending }
+import ./source { Source, SourceDown }
 
 type Edits = Overlay<Int, Int>
-
-data SourceDown {}
 
 fn bound(key: Str, is_included: Bool) -> Bound<Int> {
   if key == "*" { return :unbounded }
@@ -31,20 +30,12 @@ fn deleting(ranges: [Str]) -> Edits {
   edits
 }
 
-// The source has the keys 1 to 9, each with ten times its key as its value.
+// These read the usual source, which has the keys 1 to 9.
 fn scan(rest: KeyRange<Int>, page_size: Int = 2) -> List<(Int, Int)> {
-  first = match rest.start {
-    :unbounded => 1
-    :including(key) => max(key, 1)
-    :excluding(key) => max(key + 1, 1)
-  }
-
-  List.filled_by((10 - first).clamp(0, page_size), n => (first + n, 10 * (first + n)))
+  Source { page_size }.scan(rest)
 }
 
-fn lookup(key: Int) -> Int? {
-  if 1 <= key <= 9 { 10 * key } else { none }
-}
+fn lookup(key: Int) -> Int? { Source {}.lookup(key) }
 
 fn keys_of(edits: Edits) -> List<Int> { edits.entries(scan).map(entry => entry.0) }
 fn broken_lookup(_key: Int) -> Int? { fail SourceDown {} }
@@ -146,14 +137,9 @@ fn failed_walk() -> Walk {
 }
 
 test "a step that failed after a range goes on from there, even if an empty one is deleted" {
-  var walk = failed_walk(), scans = 0
+  var walk = failed_walk(), source = Source {}
   if each(false, true) { walk.edits.delete_range(range("[4, 4)")) }
-  entry = walk.cursor.next(walk.edits, rest => {
-    scans += 1
-    scan(rest)
-  })
-
-  expect entry == (7, 70) and scans == 1
+  expect walk.cursor.next(walk.edits, rest => source.scan(rest)) == (7, 70) and source.scans == 1
 }
 
 test "a rollback brings back a range that a failed step had passed" {
@@ -262,43 +248,33 @@ test "a key that's forgotten in a range that a failed step had passed is seen" {
   expect walk.cursor.next(walk.edits, scan) == (3, 30)
 }
 
-// A source that has the keys 0 to 999,999,999, each with the value 1, and counts its scans.
-data Billion { scans: Int = 0 }
-
-fn Billion.scan(edit self, rest: KeyRange<Int>) -> List<(Int, Int)> {
-  @scans += 1
-  first = match rest.start {
-    :unbounded => 0
-    :including(key) => key
-    :excluding(key) => key + 1
-  }
-
-  List.filled_by((1_000_000_000 - first).clamp(0, 100), n => (first + n, 1))
-}
+fn billion() -> Source { Source { first: 0, last: 999_999_999, page_size: 100 } }
 
 test "iteration doesn't read through a range, however many keys have been put in it" {
-  var edits = deleting(["[0, 999999998)"]), source = Billion {}
+  var edits = deleting(["[0, 999999998)"]), source = billion()
   puts = List.filled_by(1000, n => (1000 * (n + 1), 2))
   for (key, value) in puts { edits.put(key, value) }
-  expect edits.entries(rest => source.scan(rest)) == puts + [(999_999_998, 1), (999_999_999, 1)]
+  expect edits.entries(rest => source.scan(rest))
+    == puts + [(999_999_998, 9_999_999_980), (999_999_999, 9_999_999_990)]
   expect source.scans <= 3 and edits.changes().size == 2001
 }
 
 test "iteration doesn't read through a range to reach a forgotten key" {
-  var edits = deleting(["(*, *)"]), source = Billion {}
+  var edits = deleting(["(*, *)"]), source = billion()
   edits.forget(500_000_000)
-  expect edits.entries(rest => source.scan(rest)) == [(500_000_000, 1)] and source.scans <= 4
+  expect edits.entries(rest => source.scan(rest)) == [(500_000_000, 5_000_000_000)]
+    and source.scans <= 4
 }
 
 test "many small ranges cost no extra scans" {
-  var edits = Edits.new(ascending), source = Billion {}
+  var edits = Edits.new(ascending), source = billion()
   for n in 0..1000 { edits.delete_range(range("[{10 * n + 1}, {10 * n + 3})")) }
   expect edits.entries(range("[0, 9999]"), rest => source.scan(rest)).size == 8000
   expect source.scans <= 101
 }
 
 test "entries can be taken off the front of a queue, each with a new cursor" {
-  var edits = Edits.new(ascending), source = Billion {}
+  var edits = Edits.new(ascending), source = billion()
   for expected in 0..20_000 {
     (key, _) = try Cursor<Int, Int>.new().next(edits, rest => source.scan(rest))
     expect key == expected
@@ -313,25 +289,21 @@ test "each entry of a queue takes at most two scans, wherever the queue starts" 
   page_size = each(1, 2, 100)
   var edits = Edits.new(ascending)
   for key in 3..=8 {
-    var scans = 0
-    entry = Cursor<Int, Int>.new(queue).next(edits, rest => {
-      scans += 1
-      scan(rest, page_size)
-    })
-
-    expect entry == (key, 10 * key) and scans <= 2
+    var source = Source { page_size }
+    entry = Cursor<Int, Int>.new(queue).next(edits, rest => source.scan(rest))
+    expect entry == (key, 10 * key) and source.scans <= 2
     edits.delete_range(KeyRange { start: queue.start, end: :including(key) })
   }
 }
 
 test "the source isn't read if a deleted range reaches the end of the cursor's" {
-  var source = Billion {}
+  var source = billion()
   edits = deleting([each("[2, 6]", "(1, 7)", "(*, *)")])
   expect edits.entries(range("[2, 6]"), rest => source.scan(rest)) == [] and source.scans == 0
 }
 
 test "an overlay with no ranges still scans from a start that it has written" {
-  var edits = Edits.new(ascending), source = Billion {}
+  var edits = Edits.new(ascending), source = billion()
   edits.put(5, 55)
   expect Cursor<Int, Int>.new(range("[5, *)")).next(edits, rest => source.scan(rest)) == (5, 55)
   expect source.scans == 1
@@ -348,13 +320,9 @@ test "iterating over an empty range doesn't call the scan" {
 }
 
 fn entries_and_scans(edits: Edits, written: Str) -> (List<(Int, Int)>, Int) {
-  var scans = 0
-  entries = edits.entries(range(written), rest => {
-    scans += 1
-    scan(rest)
-  })
-
-  (entries, scans)
+  var source = Source {}
+  entries = edits.entries(range(written), rest => source.scan(rest))
+  (entries, source.scans)
 }
 
 test "the source isn't read again after a range's last key, even if that's deleted" {
