@@ -2,6 +2,7 @@
 // apart from the name that it imports the package by.
 
 import ../demo/main as ledger
+import ../tests/writes { Write, overlay_after, range_of_keys }
 
 const readme_bytes: [u8] = embed "../README.md"
 const example_bytes: [u8] = embed "readme.stet"
@@ -47,48 +48,25 @@ test "a change set with every kind of end is applied" {
 }
 
 type Letter = a | b | c | d | e
-type End = unbounded | including(Letter) | excluding(Letter)
-type Write = put(Letter) | delete(Letter) | delete_range(End, End) | forget(Letter)
 
-fn End.bound(self) -> overlay.Bound<Text> {
-  match self {
-    :unbounded => :unbounded
-    :including(letter) => :including(letter.name)
-    :excluding(letter) => :excluding(letter.name)
-  }
-}
-
-fn range_between(start: End, end: End) -> KeyRange<Text> {
-  KeyRange { start: start.bound(), end: end.bound() }
-}
+fn Letter.key(self) -> Text { @name }
 
 fn source_with(letters: [Letter]) -> SortedMap<Text, Int> {
-  map_of(letters.map(letter => (copy letter.name, -1 - Int(letter))))
+  map_of(letters.map(letter => (letter.key(), -1 - Int(letter))))
 }
 
-fn overlay_after(writes: [Write]) -> Overlay<Text, Int> {
-  var edits = Overlay<Text, Int>.new(ascending)
-  for value, write in writes {
-    match write {
-      :put(letter) => edits.put(letter.name, value)
-      :delete(letter) => edits.delete(letter.name)
-      :delete_range(start, end) => edits.delete_range(range_between(start, end))
-      :forget(letter) => edits.forget(letter.name)
-    }
-  }
-
-  edits
+fn overlay_with(writes: [Write<Letter>]) -> Overlay<Text, Int> {
+  overlay_after(writes, Letter.key, at => at)
 }
 
 test "taking from any queue removes its first entry, and no other" (
   stored: List<Letter>,
-  writes: List<Write>,
-  start: End,
-  end: End,
+  writes: List<Write<Letter>>,
+  ends: KeyRange<Letter>,
 ) {
   source = source_with(stored)
-  queue = range_between(start, end)
-  var edits = overlay_after(writes)
+  queue = range_of_keys(ends, Letter.key)
+  var edits = overlay_with(writes)
   var left = edits.entries(range => scan(source, range))
   for first in edits.entries(queue, range => scan(source, range)) {
     expect take_first(edit edits, source, queue) == first
@@ -102,25 +80,24 @@ test "taking from any queue removes its first entry, and no other" (
 
 test "all that's taken from any queue is one change, inside its range" (
   stored: List<Letter>,
-  start: End,
-  end: End,
+  ends: KeyRange<Letter>,
 ) {
-  queue = range_between(start, end)
-  var edits = overlay_after([])
+  queue = range_of_keys(ends, Letter.key)
+  var edits = overlay_with([])
   while take_first(edit edits, source_with(stored), queue) is not none {
     expect edits.changes().size == 1
   }
 
   // Anything that had been deleted outside the queue would still show after this.
   edits.delete_range(queue)
-  expect edits.changes() == overlay_after([:delete_range(start, end)]).changes()
+  expect edits.changes() == overlay_with([:delete_range(ends)]).changes()
 }
 
 test "applying any change set leaves just what iteration showed" (
   stored: List<Letter>,
-  writes: List<Write>,
+  writes: List<Write<Letter>>,
 ) {
-  var source = source_with(stored), edits = overlay_after(writes)
+  var source = source_with(stored), edits = overlay_with(writes)
   shown = edits.entries(range => scan(source, range))
   apply_by_each(edit source, edits.commit())
   expect source.iter().map((key, value) => (key, value)) == shown

@@ -1,7 +1,7 @@
 // What the tests in this folder share, apart from the source in source.stet.
 
 import overlay { Bound, Change, KeyRange, Overlay, ascending }
-import ./source { Source }
+import ./source { Source, SourceDown }
 
 pub type Edits = Overlay<Int, Int>
 
@@ -14,6 +14,26 @@ pub fn scan(rest: KeyRange<Int>, page_size: Int = 2) -> List<(Int, Int)> {
 
 // A source that's far too large to read through.
 pub fn billion() -> Source { Source { first: 0, last: 999_999_999, page_size: 100 } }
+
+// Has the keys 0, 10, 20 and so on, which leaves room for changes between them.
+pub fn tens(last: Int = 40, page_size: Int = 2) -> Source {
+  Source { first: 0, last, gap: 10, page_size }
+}
+
+pub fn scan_tens(rest: KeyRange<Int>) -> List<(Int, Int)> { tens().scan(rest) }
+pub fn scan_broken(_rest: KeyRange<Int>) -> List<(Int, Int)> { fail SourceDown {} }
+
+// Returns an overlay with changes before, on, between and after the keys of `tens`.
+pub fn edited() -> Edits {
+  var edits = Edits.new(ascending)
+  edits.put(-5, 1)
+  edits.delete(10)
+  edits.delete(15)
+  edits.put(20, 2)
+  edits.put(25, 3)
+  edits.put(99, 4)
+  edits
+}
 
 // Reads a range that's written as it is on paper, such as "[3, 7)". A square bracket includes an
 // end, a round one excludes it, and * is an open end.

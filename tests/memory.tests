@@ -2,9 +2,10 @@
 // by each round. The claims count items, so they wouldn't see a new field, or a list that's emptied
 // but keeps its room.
 
-import overlay { Bound, Cursor, KeyRange, Overlay, ascending }
+import overlay { Cursor, KeyRange, Overlay, ascending }
 import tasks
 import ./source { Source, SourceDown }
+import ./writes { Write, overlay_after, range_of_keys }
 
 const limits = tasks.Limits { memory: 1 << 20 }
 const rounds = 1000
@@ -165,20 +166,6 @@ test "a large pending value doesn't slow iteration over the keys before it" {
 }
 
 type SmallKey = Int where 0 <= it < 8
-type End = unbounded | including(SmallKey) | excluding(SmallKey)
-type Write = put(SmallKey) | delete(SmallKey) | delete_range(End, End)
-
-fn End.bound(self) -> Bound<Int> {
-  match self {
-    :unbounded => :unbounded
-    :including(key) => :including(key)
-    :excluding(key) => :excluding(key)
-  }
-}
-
-fn range_between(start: End, end: End) -> KeyRange<Int> {
-  KeyRange { start: start.bound(), end: end.bound() }
-}
 
 fn scan_few(range: KeyRange<Int>) -> List<(Int, Text)> {
   scan_large(range).filter(row => row.0 < 6)
@@ -186,22 +173,13 @@ fn scan_few(range: KeyRange<Int>) -> List<(Int, Text)> {
 
 // One copy of the value would pass the limit, so this needs no clock.
 test "no step copies a pending value that it doesn't return" (
-  writes: List<Write>,
+  writes: List<Write<SmallKey>>,
   huge_key: SmallKey,
-  start: End,
-  end: End,
+  ends: KeyRange<SmallKey>,
 ) {
-  var edits = Overlay<Int, Text>.new(ascending)
-  for write in writes {
-    match write {
-      :put(key) => edits.put(key, "")
-      :delete(key) => edits.delete(key)
-      :delete_range(first, last) => edits.delete_range(range_between(first, last))
-    }
-  }
-
+  var edits = overlay_after(writes, key => Int(key), _ => Text())
   edits.put(huge_key, "x".repeat(limits.memory + 1))
-  range = range_between(start, end)
+  range = range_of_keys(ends, key => Int(key))
   shown = edits.entries(range, scan_few)
 
   // If the value isn't in the range, these include two steps that give none.

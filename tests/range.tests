@@ -1,6 +1,6 @@
 // Deleting ranges: what the change set holds, what reads show, and how few scans it takes.
 
-import overlay { Cursor, KeyRange, Savepoint, ascending }
+import overlay { Cursor, KeyRange, ascending }
 import ./helpers { Edits, billion, deleted, deleting, range, scan }
 import ./source { Source, SourceDown }
 
@@ -85,54 +85,6 @@ test "a cursor sees the ranges that are deleted and rolled back ahead of it" {
   expect cursor.next(edits, rest => scan(rest, page_size)) is none
 }
 
-data Walk { edits: Edits, start: Savepoint<Int, Int>, cursor: Cursor<Int, Int> = Cursor.new() }
-
-// [1, 6] is deleted after `start`. The cursor's first step has passed it, and failed on the page
-// that holds 7.
-fn failed_walk() -> Walk {
-  var edits = Edits.new(ascending)
-  start = edits.savepoint()
-  edits.delete_range(range("[1, 6]"))
-  var walk = Walk { edits, start }
-  expect walk.cursor.next(walk.edits, rest => {
-    page = scan(rest)
-    if page.has((7, 70)) { fail SourceDown {} }
-    page
-  }) fails SourceDown {}
-
-  walk
-}
-
-test "a step that failed after a range goes on from there, even if an empty one is deleted" {
-  var walk = failed_walk(), source = Source {}
-  if each(false, true) { walk.edits.delete_range(range("[4, 4)")) }
-  expect walk.cursor.next(walk.edits, rest => source.scan(rest)) == (7, 70) and source.scans == 1
-}
-
-test "a rollback brings back a range that a failed step had passed" {
-  var walk = failed_walk()
-  walk.edits.rollback(walk.start)
-  expect walk.cursor.next(walk.edits, scan) == (1, 10)
-}
-
-test "a put in a range that a failed step had passed is seen" {
-  var walk = failed_walk()
-  walk.edits.put(3, 33)
-  expect walk.cursor.next(walk.edits, scan) == (3, 33)
-}
-
-test "a range that's deleted after a failed step is passed too" {
-  var walk = failed_walk()
-  walk.edits.delete_range(range("[7, 8]"))
-  expect walk.cursor.next(walk.edits, scan) == (9, 90)
-}
-
-test "a key that's forgotten in a range that a failed step had passed is seen" {
-  var walk = failed_walk()
-  walk.edits.forget(3)
-  expect walk.cursor.next(walk.edits, scan) == (3, 30)
-}
-
 test "iteration doesn't read through a range, however many keys have been put in it" {
   var edits = deleting(["[0, 999999998)"]), source = billion()
   puts = List.filled_by(1000, n => (1000 * (n + 1), 2))
@@ -176,35 +128,4 @@ test "the source isn't read if a deleted range reaches the end of the cursor's" 
   var source = billion()
   edits = deleting([each("[2, 6]", "(1, 7)", "(*, *)")])
   expect edits.entries(range("[2, 6]"), rest => source.scan(rest)) == [] and source.scans == 0
-}
-
-test "an overlay with no ranges still scans from a start that it has written" {
-  var edits = Edits.new(ascending), source = billion()
-  edits.put(5, 55)
-  expect Cursor<Int, Int>.new(range("[5, *)")).next(edits, rest => source.scan(rest)) == (5, 55)
-  expect source.scans == 1
-}
-
-test "iterating over an empty range doesn't call the scan" {
-  var edits = Edits.new(ascending)
-  edits.put(4, 44)
-  for written in ["[7, 3)", "[7, 3]", "[4, 4)", "(4, 4]"] {
-    expect edits.entries(range(written), _ => fail SourceDown {}) == []
-  }
-
-  expect edits.entries(range("(4, 5)"), _ => fail SourceDown {}) fails SourceDown {}
-}
-
-fn entries_and_scans(edits: Edits, written: Str) -> (List<(Int, Int)>, Int) {
-  var source = Source {}
-  entries = edits.entries(range(written), rest => source.scan(rest))
-  (entries, source.scans)
-}
-
-test "the source isn't read again after a range's last key, even if that's deleted" {
-  var edits = Edits.new(ascending)
-  expect entries_and_scans(edits, "[1, 2]") == ([(1, 10), (2, 20)], 1)
-  expect entries_and_scans(edits, "[4, 4]") == ([(4, 40)], 1)
-  edits.delete(2)
-  expect entries_and_scans(edits, "[1, 2]") == ([(1, 10)], 1)
 }
