@@ -6,6 +6,7 @@ import overlay {
 }
 import random
 import ./source { SourceDown }
+import ./writes { range_of_keys }
 
 const key_count = 12
 
@@ -155,16 +156,9 @@ data Issued {
   is_open: Bool,
 }
 
-data SmallBound { key: SmallKey?, is_included: Bool }
+type SmallRange = KeyRange<SmallKey>
 
-fn SmallBound.bound(self) -> Bound<Int> {
-  key = @key else return :unbounded
-  if @is_included { :including(key) } else { :excluding(key) }
-}
-
-fn range_between(start: SmallBound, end: SmallBound) -> KeyRange<Int> {
-  KeyRange { start: start.bound(), end: end.bound() }
-}
+fn widened(range: SmallRange) -> KeyRange<Int> { range_of_keys(range, key => Int(key)) }
 
 // A scan that gives some pages, and then fails or gives one that's out of order.
 type PageCount = Int where 0 <= it <= 2
@@ -174,7 +168,7 @@ data Fault { good_pages: PageCount, is_out_of_order: Bool }
 type Step =
   | put(SmallKey)
   | delete(SmallKey)
-  | delete_range(SmallBound, SmallBound)
+  | delete_range(SmallRange)
   | forget(SmallKey)
   | savepoint
   | rollback(u8)
@@ -183,7 +177,7 @@ type Step =
   | apply_and_discard
   | discard
   | new_overlay
-  | new_cursor(SmallBound, SmallBound)
+  | new_cursor(SmallRange)
   | advance_cursor
   | advance_with(Fault)
 
@@ -231,8 +225,8 @@ fn Trial.take_step(edit self, step: Step, value: Int) {
       @edits.delete(key)
       @writes.push(:delete(key))
     }
-    :delete_range(start, end) => {
-      range = range_between(start, end)
+    :delete_range(ends) => {
+      range = widened(ends)
       @edits.delete_range(range)
       if not is_empty(range, @source.sorting) { @writes.push(:delete_range(range)) }
     }
@@ -294,8 +288,8 @@ fn Trial.take_step(edit self, step: Step, value: Int) {
       @overlay_count += 1
       @end_transaction()
     }
-    :new_cursor(start, end) => {
-      @unvisited = range_between(start, end)
+    :new_cursor(ends) => {
+      @unvisited = widened(ends)
       @cursor = Cursor.new(@unvisited)
     }
     :advance_cursor => @advance(none)
@@ -337,7 +331,7 @@ fn Trial.may_restart_cursor(self, step: Step) -> Bool {
   match step {
     :savepoint | :release(_) | :advance_cursor | :advance_with(_) => false
     :rollback(back) => @counting_back(back) is some(at) and @issued[at].is_open
-    :delete_range(start, end) => not is_empty(range_between(start, end), @source.sorting)
+    :delete_range(ends) => not is_empty(widened(ends), @source.sorting)
     :forget(key) => @writes.any(write => is_within(key, range_of(write), @source.sorting))
     else => true
   }
@@ -440,24 +434,31 @@ test "an overlay agrees with the model" (
   Trial.new(sorting, keys, paging).run(steps)
 }
 
-// Generated steps commit or discard too often for savepoints to nest deeply.
+// Generated steps seldom reach some states, so each of the tests below steers toward one.
+
+fn random_trial(edit rng: random.Rng, keys: [SmallKey]) -> Trial {
+  paging = Paging { size: 1 + rng.below(4), ignores_end: rng.below(2) == 0 }
+  Trial.new(each(Sorting.all), keys, paging)
+}
+
+const most_keys: List<SmallKey> = [0, 1, 2, 3, 5, 6, 7, 8, 11]
+
+// Savepoints only nest deeply if commits and discards are rare.
 test "an overlay agrees with the model through long transactions" {
   var rng = random.new(u64(each(0..6)))
-  paging = Paging { size: 1 + rng.below(4), ignores_end: rng.below(2) == 0 }
-  var trial = Trial.new(each(Sorting.all), [1, 2, 3, 6, 8, 11], paging)
+  var trial = random_trial(edit rng, [1, 2, 3, 6, 8, 11])
   trial.run(List.filled_by(150, _ => random_step(edit rng)))
   trial.run([:commit])
 }
 
-// Nor do their ranges often meet, since a wide one soon covers all the others.
+// Ranges only meet often if they're short, since a wide one soon covers all the others.
 test "an overlay agrees with the model through long transactions with short ranges" {
   var rng = random.new(u64(each(0..10)))
-  paging = Paging { size: 1 + rng.below(4), ignores_end: rng.below(2) == 0 }
-  var trial = Trial.new(each(Sorting.all), [0, 1, 2, 3, 5, 6, 7, 8, 11], paging)
+  var trial = random_trial(edit rng, most_keys)
   for _ in 0..4 {
     trial.run(List.filled_by(40, _ => match rng.below(8) {
-      0..=1 => random_short_range(edit rng)
-      2 => :advance_with(Fault { good_pages: rng.below(2), is_out_of_order: rng.below(2) == 0 })
+      0..=1 => :delete_range(random_short_range(edit rng))
+      2 => :advance_with(random_fault(edit rng))
       else => random_step(edit rng)
     }))
 
@@ -465,17 +466,16 @@ test "an overlay agrees with the model through long transactions with short rang
   }
 }
 
-// Nor do they often forget a key that has a change, with savepoints open and a step to try again.
+// This often forgets a key that has a change, with savepoints open and a step to try again.
 test "an overlay agrees with the model through long transactions that forget keys" {
   var rng = random.new(u64(each(0..10)))
-  paging = Paging { size: 1 + rng.below(4), ignores_end: rng.below(2) == 0 }
-  var trial = Trial.new(each(Sorting.all), [0, 1, 2, 3, 5, 6, 7, 8, 11], paging)
+  var trial = random_trial(edit rng, most_keys)
   for _ in 0..4 {
-    trial.run([:delete_range(random_bound(edit rng), random_bound(edit rng))])
+    trial.run([:delete_range(random_range(edit rng))])
     trial.run(List.filled_by(40, _ => match rng.below(8) {
       0..=1 => :forget(rng.below(key_count))
-      2 => random_short_range(edit rng)
-      3 => :advance_with(Fault { good_pages: rng.below(2), is_out_of_order: rng.below(2) == 0 })
+      2 => :delete_range(random_short_range(edit rng))
+      3 => :advance_with(random_fault(edit rng))
       else => random_step(edit rng)
     }))
 
@@ -483,7 +483,7 @@ test "an overlay agrees with the model through long transactions that forget key
   }
 }
 
-// Nor do they often end a transaction while a cursor is partway through a page.
+// Each transaction ends while the cursor may be partway through a page.
 test "a cursor agrees with the model when each of its steps has a transaction of its own" (
   sorting: Sorting,
   keys: List<SmallKey>,
@@ -511,7 +511,7 @@ test "savepoints and a cursor agree with the model when each day has an overlay 
   }
 }
 
-// Nor do they often fail a step in a run of deletions. Here any step may come between two tries.
+// The cursor's steps fail in a run of deletions, and any step may come between two tries.
 test "a cursor agrees with the model when its scans fail among deletions" (
   sorting: Sorting,
   paging: Paging,
@@ -530,17 +530,16 @@ test "a cursor agrees with the model when its scans fail among deletions" (
   trial.run([:advance_cursor])
 }
 
-// Nor do they often take a cursor to its end. Here any step may come after that.
+// The cursor is taken to its end before each step.
 test "a cursor agrees with the model after it has given none" (
   sorting: Sorting,
   paging: Paging,
   deleted: List<SmallKey>,
-  start: SmallBound,
-  end: SmallBound,
+  ends: SmallRange,
   steps: List<Step>,
 ) {
   var trial = Trial.new(sorting, List<SmallKey>.filled_by(key_count, key => key), paging)
-  trial.run([:savepoint, :new_cursor(start, end)])
+  trial.run([:savepoint, :new_cursor(ends)])
   trial.run(deleted.map(key => :delete(key)))
   for step in steps {
     while not trial.is_finished { trial.advance(none) }
@@ -555,19 +554,29 @@ fn random_step(edit rng: random.Rng) -> Step {
     5..=7 => :savepoint
     8 => :rollback(u8(rng.below(6)))
     9 => :release(u8(rng.below(6)))
-    10 => :new_cursor(random_bound(edit rng), random_bound(edit rng))
+    10 => :new_cursor(random_range(edit rng))
     else => :advance_cursor
   }
 }
 
-fn random_short_range(edit rng: random.Rng) -> Step {
-  key = rng.below(key_count)
-  :delete_range(
-    SmallBound { key, is_included: rng.below(2) == 0 },
-    SmallBound { key: SmallKey.of(key + rng.below(7) - 3), is_included: rng.below(2) == 0 },
-  )
+fn random_fault(edit rng: random.Rng) -> Fault {
+  Fault { good_pages: rng.below(2), is_out_of_order: rng.below(2) == 0 }
 }
 
-fn random_bound(edit rng: random.Rng) -> SmallBound {
-  SmallBound { key: SmallKey.of(rng.below(2 * key_count)), is_included: rng.below(2) == 0 }
+fn random_range(edit rng: random.Rng) -> SmallRange {
+  start = random_bound(rng.below(2 * key_count), edit rng)
+  KeyRange { start, end: random_bound(rng.below(2 * key_count), edit rng) }
+}
+
+fn random_short_range(edit rng: random.Rng) -> SmallRange {
+  first = rng.below(key_count)
+  start = random_bound(first, edit rng)
+  KeyRange { start, end: random_bound(first + rng.below(7) - 3, edit rng) }
+}
+
+// Includes or excludes a number. If that isn't a key, the end is open.
+fn random_bound(number: Int, edit rng: random.Rng) -> Bound<SmallKey> {
+  is_included = rng.below(2) == 0
+  key = SmallKey.of(number) else return :unbounded
+  if is_included { :including(key) } else { :excluding(key) }
 }
