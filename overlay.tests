@@ -1,13 +1,14 @@
+// Reads, writes and commits, then comparisons, and then savepoints and ids. These tests can see an
+// overlay's fields. Those in tests/ see the package as a user does.
+
 import sim
 import tasks
-
-type SourceDown {}
+import ./tests/source { SourceDown }
 
 fn fruit() -> Map<Text, Int> { Map.of_pairs([("apple", 1), ("fig", 2), ("pear", 3)]) }
 fn new_overlay() -> Overlay<Text, Int> { Overlay.new(ascending) }
 fn in_fruit(key: Text) -> Int? { fruit().get(key) }
 fn in_broken_source(_key: Text) -> Int? { fail SourceDown {} }
-fn ignoring_case(a: Text, b: Text) -> Bool { a.lower_ascii() < b.lower_ascii() }
 
 test "a read sees pending changes first, and then the source" {
   var edits = new_overlay()
@@ -50,6 +51,28 @@ test "after a discard, reads see the source alone" {
   expect edits.commit() == []
 }
 
+test "a value of none isn't a deletion" {
+  var edits = Overlay<Int, Int?>.new(ascending)
+  edits.put(1, none)
+  expect edits.get(1, _ => some(some(5))) is some(value) and value is none
+}
+
+test "putting a value of none in a deleted range doesn't forget its key" {
+  var edits = Overlay<Int, Int?>.new(ascending)
+  edits.delete_range(KeyRange {})
+  edits.put(1, none)
+  expect edits.get(1, _ => some(some(5))) is some(value) and value is none
+}
+
+// Comparisons.
+
+fn ignoring_case(a: Text, b: Text) -> Bool { a.lower_ascii() < b.lower_ascii() }
+
+// Returns what an overlay shows over some rows, which are in its order.
+fn entries_over<K: Owned + Copy>(edits: Overlay<K, Int>, rows: [(K, Int)]) -> List<(K, Int)> {
+  edits.entries(range => rows.filter(row => edits.order.has_reached(row.0, range.start)))
+}
+
 test "keys that tie are one key, spelled as it was last written" {
   var edits = Overlay<Text, Int>.new(ignoring_case)
   edits.put("kiwi", 1)
@@ -58,26 +81,12 @@ test "keys that tie are one key, spelled as it was last written" {
   expect edits.commit() == [:put("KIWI", 2)]
 }
 
-test "a value of none isn't a deletion" {
-  var edits = Overlay<Int, Int?>.new(ascending)
-  edits.put(1, none)
-  expect edits.get(1, _ => some(some(5))) is some(value) and value is none
-}
-
-test "nor does putting it in a deleted range forget its key" {
-  var edits = Overlay<Int, Int?>.new(ascending)
-  edits.delete_range(KeyRange {})
-  edits.put(1, none)
-  expect edits.get(1, _ => some(some(5))) is some(value) and value is none
-}
-
 test "a range's ends go by the comparison, and keep their spellings" {
   rows: List<(Text, Int)> = [("ann", 1), ("Bob", 2), ("cy", 3), ("Di", 4)]
   var edits = Overlay<Text, Int>.new(ignoring_case)
   edits.delete_range(KeyRange { start: :including("BOB"), end: :excluding("di") })
   edits.put("CY", 9)
-  entries = edits.entries(range => rows.filter(row => edits.order.has_reached(row.0, range.start)))
-  expect entries == [("ann", 1), ("CY", 9), ("Di", 4)]
+  expect entries_over(edits, rows) == [("ann", 1), ("CY", 9), ("Di", 4)]
   expect edits.commit() == [
     :delete_range(KeyRange { start: :including("BOB"), end: :excluding("CY") }),
     :put("CY", 9),
@@ -85,13 +94,21 @@ test "a range's ends go by the comparison, and keep their spellings" {
   ]
 }
 
+test "a pending deletion has the spelling that was written, or in a range the one that's asked" {
+  var edits = Overlay<Text, Int>.new(ignoring_case)
+  edits.delete_range(KeyRange { start: :including("Ann"), end: :including("ANN") })
+  edits.delete_range(KeyRange { start: :including("b"), end: :excluding("d") })
+  expect edits.pending_change("ann") == :delete("Ann")
+  expect edits.pending_change("CY") == :delete("CY") and edits.pending_change("cy") == :delete("cy")
+  expect edits.pending_change("D") is none
+}
+
 test "any spelling forgets a key, which then has the source's" {
   rows: List<(Text, Int)> = [("ann", 1), ("Bob", 2), ("cy", 3)]
   var edits = Overlay<Text, Int>.new(ignoring_case)
   edits.put("BOB", 9)
   edits.forget("bob")
-  entries = edits.entries(range => rows.filter(row => edits.order.has_reached(row.0, range.start)))
-  expect not edits.has_changes() and entries == rows
+  expect not edits.has_changes() and entries_over(edits, rows) == rows
 }
 
 fn is_greater(a: Int, b: Int) -> Bool { a > b }
@@ -103,8 +120,22 @@ test "a range runs the way that the comparison does" {
   edits.delete_range(KeyRange { start: :including(3), end: :including(7) })
   expect edits == before
   edits.delete_range(KeyRange { start: :including(7), end: :including(3) })
-  entries = edits.entries(range => rows.filter(row => edits.order.has_reached(row.0, range.start)))
-  expect entries.map(entry => entry.0) == [9, 8, 2, 1]
+  expect entries_over(edits, rows).map(entry => entry.0) == [9, 8, 2, 1]
+}
+
+test "iteration runs the way that the comparison does" {
+  rows = List.filled_by(9, n => (9 - n, 90 - 10 * n))
+  edits = Overlay<Int, Int>.new(is_greater)
+  backward = KeyRange<Int> { start: :including(3), end: :including(7) }
+  expect edits.entries(backward, _ => fail SourceDown {}) == []
+
+  var scans = 0
+  entries = edits.entries(KeyRange { start: :including(7), end: :including(4) }, rest => {
+    scans += 1
+    copy rows.filter(row => edits.order.has_reached(row.0, rest.start)).first_items(2)
+  })
+
+  expect entries == [(7, 70), (6, 60), (5, 50), (4, 40)] and scans == 2
 }
 
 fn is_at_most(a: Int, b: Int) -> Bool { a <= b }
@@ -154,6 +185,14 @@ test "a NaN isn't taken for another key, wherever it comes from" {
   }) fails tasks.StopReport { reason: :panic, .. }
 }
 
+test "iterating up to a NaN panics, even with no key to compare it with" {
+  range = KeyRange<F64> { start: :including(1.0), end: :including(nan) }
+  sim.allow_panics(1)
+  expect tasks.isolated(
+    () => Overlay<F64, Int>.new(ascending).entries(range, _ => [])
+  ) fails tasks.StopReport { reason: :panic, .. }
+}
+
 fn is_float_at_most(a: F64, b: F64) -> Bool { a <= b }
 
 // Each range that has a key at one end, and at the other nothing, a lower key or a higher one.
@@ -190,6 +229,8 @@ test "a key with a NaN inside it is refused too" {
     edits.put((1, nan), 2)
   }) fails tasks.StopReport { reason: :panic, .. }
 }
+
+// Savepoints and ids.
 
 test "a rollback undoes the writes since its savepoint, and can be repeated" {
   var edits = new_overlay()
@@ -319,7 +360,7 @@ test "an overlay keeps its id through commits and discards, and a copy has the s
   expect edits.id == id and other.id == id and new_overlay().id is none
 }
 
-test "old values are only kept while a savepoint could need them" {
+test "the undo log is only kept while a savepoint could need it" {
   var edits = new_overlay()
   for n in 0..100 { edits.put("kiwi", n) }
   expect edits.undo_log.is_empty()

@@ -2,7 +2,7 @@
 // are in resume.tests.
 
 import overlay { Bound, Cursor, KeyRange, ScanOutOfOrder, ascending }
-import ./helpers { Edits, billion, edited, range, scan_broken, scan_tens, tens }
+import ./helpers { Edits, billion, edited, range, scan, scan_broken, scan_rows, scan_tens, tens }
 import ./source { Source, SourceDown }
 
 test "changes are merged with the source, whatever its page size" {
@@ -37,13 +37,13 @@ test "a cursor sees the writes and rollbacks ahead of it" {
   expect cursor.next(edits, scan_tens) == (20, 200)
 }
 
-// Returns all of a range's rows, as one page.
-fn scan_rows(rows: [(Int, Int)], range: KeyRange<Int>) -> List<(Int, Int)> {
-  rows.filter(row => match range.start {
-    :unbounded => true
-    :including(key) => row.0 >= key
-    :excluding(key) => row.0 > key
-  })
+test "a copy of a cursor goes its own way" {
+  var edits = Edits.new(ascending), original = Cursor<Int, Int>.new()
+  expect original.next(edits, scan) == (1, 10)
+  var twin = copy original
+  expect original.next(edits, scan) == (2, 20) and original.next(edits, scan) == (3, 30)
+  edits.put(2, 22)
+  expect twin.next(edits, scan) == (2, 22) and original.next(edits, scan) == (4, 40)
 }
 
 fn end_transaction(edit edits: Edits) {
@@ -87,6 +87,15 @@ test "a scan that breaks the order is refused" {
 
   // This one ignores where it's asked to start.
   expect edits.entries(_ => [(1, 0), (2, 0)]) fails ScanOutOfOrder {}
+}
+
+test "a refused page's failure says what's wrong with it" {
+  var shown = ""
+  _ = Cursor<Int, Int>.new().next(Edits.new(ascending), _ => [(2, 20), (1, 10)]) catch e {
+    shown = "{e}"
+  }
+
+  expect shown == "the source's scan returned a key out of order, or before its range"
 }
 
 test "a page is refused wherever its order breaks" {

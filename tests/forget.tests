@@ -1,7 +1,7 @@
 // Forgetting keys, in and out of deleted ranges.
 
 import overlay { Cursor, KeyRange, ascending }
-import ./helpers { Edits, billion, deleted, deleting, lookup, scan }
+import ./helpers { Edits, billion, deleted, deleting, lookup, range, scan, scan_rows }
 
 test "forgetting a key drops its put or its deletion" {
   var edits = Edits.new(ascending)
@@ -50,6 +50,17 @@ test "forgetting a key that was put in a range forgets its deletion too" {
   expect edits.changes() == ["(*, 5)", "(5, *)"].map(deleted)
 }
 
+test "the least and greatest keys can be forgotten" {
+  (least, greatest) = (Int.min_value(), Int.max_value())
+  rows: List<(Int, Int)> = [(least, 1), (0, 2), (greatest, 3)]
+  var edits = deleting(["(*, *)"])
+  edits.forget(least)
+  edits.forget(greatest)
+  expect edits.entries(rest => copy scan_rows(rows, rest).first_items(2))
+    == [(least, 1), (greatest, 3)]
+  expect edits.commit() == ["(*, {least})", "({least}, {greatest})", "({greatest}, *)"].map(deleted)
+}
+
 test "forgetting a key leaves savepoints open" {
   var edits = Edits.new(ascending)
   start = edits.savepoint()
@@ -59,6 +70,19 @@ test "forgetting a key leaves savepoints open" {
   expect edits.is_open(start)
   edits.release(start)
   expect edits.commit() == [:put(3, 33)]
+}
+
+test "a commit keeps what was written and forgotten in open savepoints, and closes them" {
+  var edits = Edits.new(ascending), shown = ""
+  outer = edits.savepoint()
+  edits.put(2, 22)
+  inner = edits.savepoint()
+  edits.delete_range(range("[4, 6]"))
+  edits.forget(5)
+  expect edits.commit() == [:put(2, 22), deleted("[4, 5)"), deleted("(5, 6]")]
+  expect not edits.is_open(outer) and not edits.is_open(inner)
+  edits.rollback(outer) catch e { shown = "{e}" }
+  expect shown == "the savepoint is no longer open"
 }
 
 test "a rollback brings back just what has been forgotten since its savepoint" {

@@ -23,6 +23,15 @@ pub fn tens(last: Int = 40, page_size: Int = 2) -> Source {
 pub fn scan_tens(rest: KeyRange<Int>) -> List<(Int, Int)> { tens().scan(rest) }
 pub fn scan_broken(_rest: KeyRange<Int>) -> List<(Int, Int)> { fail SourceDown {} }
 
+// Returns all the rows from a range's start, as one page.
+pub fn scan_rows(rows: [(Int, Int)], rest: KeyRange<Int>) -> List<(Int, Int)> {
+  rows.filter(row => match rest.start {
+    :unbounded => true
+    :including(key) => row.0 >= key
+    :excluding(key) => row.0 > key
+  })
+}
+
 // Returns an overlay with changes before, on, between and after the keys of `tens`.
 pub fn edited() -> Edits {
   var edits = Edits.new(ascending)

@@ -70,6 +70,26 @@ test "a rollback restores the ranges and the writes that they replaced" {
   expect edits.changes() == [:put(2, 22), deleted("[4, 6]")]
 }
 
+test "an overlay can be another's source, and take its change set" {
+  var parent = deleting(["[3, 7]"]), child = Edits.new(ascending, id: 1)
+  parent.put(8, 88)
+  child.put(5, 55)
+  child.delete_range(range("(7, *)"))
+  child.forget(8)
+  expect child.entries(rest => parent.entries(rest, scan)) == [(1, 10), (2, 20), (5, 55), (8, 88)]
+
+  for change in child.commit() {
+    match change {
+      :put(key, value) => parent.put(key, value)
+      :delete(key) => parent.delete(key)
+      :delete_range(keys) => parent.delete_range(keys)
+    }
+  }
+
+  expect parent.commit()
+    == [deleted("[3, 5)"), :put(5, 55), deleted("(5, 8)"), :put(8, 88), deleted("(8, *)")]
+}
+
 test "a cursor sees the ranges that are deleted and rolled back ahead of it" {
   page_size = each(1, 2, 100)
   var edits = Edits.new(ascending), cursor = Cursor<Int, Int>.new()
