@@ -13,19 +13,19 @@ part of overlay
 pub type Cursor<K: Owned + Copy, V: Owned + Copy> {
   rest: KeyRange<K>,  // The keys after the last one that was returned.
   ahead: ReadAhead<K, V> = ReadAhead {},
-  retry: Retry<K>? = none,  // This is none unless the last step failed or gave none.
+  bookmark: Bookmark<K>? = none,  // This is none unless the last step failed or gave none.
   // The overlay's id and its count of transactions, at the last step.
   overlay_id: Int? = none,
   transaction: Int = 0,
 }
-  claim if @retry is not none { @ahead.entries.is_empty() and not @ahead.is_complete }
+  claim if @bookmark is not none { @ahead.entries.is_empty() and not @ahead.is_complete }
 
 // The source's next entries, last first. If `is_complete`, the range has no others.
 type ReadAhead<K: Owned, V: Owned> { entries: List<(K, V)> = [], is_complete: Bool = false }
 
 // How far a step had got when it failed or gave none. At that revision of the overlay, any keys
 // between the cursor and there were deleted.
-type Retry<K: Owned> { start: Bound<K>, revision: Int }
+type Bookmark<K: Owned> { start: Bound<K>, revision: Int }
 
 // A scan returned a key that was before its range, or that wasn't after the key before it. Carrying
 // on could show deleted entries, or repeat one page forever.
@@ -49,6 +49,10 @@ pub fn Cursor.new(take range: KeyRange<K> = KeyRange {}) -> Cursor<K, V> {
 // Returns the next entry that the overlay shows now, or none if the range has no more. A call that
 // fails or gives none doesn't move the cursor, so it can be tried again. That goes on from where it
 // stopped, unless the overlay has changed since.
+//
+// A step goes through the source's entries and the changes in key order, until it meets one that
+// isn't a deletion. It only scans when its page is used up, and gives none when it gets to the end
+// of the range or both run out.
 pub fn Cursor.next<K: Owned + Copy, V: Owned + Copy, E>(
   edit self,
   overlay: Overlay<K, V>,
@@ -96,14 +100,14 @@ pub fn Cursor.next<K: Owned + Copy, V: Owned + Copy, E>(
   }
 
   // So does a step that goes on after this one has failed or given none.
-  claim if @retry is some(retry) { (old self).may_look_from(retry.start, overlay.order) }
-  claim (@retry is none) == (succeeds and result is not none)
+  claim if @bookmark is some(bookmark) { (old self).may_look_from(bookmark.start, overlay.order) }
+  claim (@bookmark is none) == (succeeds and result is not none)
 
   // A step that gives none leaves no deletions for the next one to walk.
   claim if overlay.has_valid_order() and succeeds and result is none {
-    @retry is some(retry)
-      and retry.revision == overlay.revision
-      and overlay.has_nothing_to_pass(KeyRange { start: retry.start, end: @rest.end })
+    @bookmark is some(bookmark)
+      and bookmark.revision == overlay.revision
+      and overlay.has_nothing_to_pass(KeyRange { start: bookmark.start, end: @rest.end })
   }
 
   // If the overlay hasn't changed, it never goes back over what the last step passed.
@@ -111,22 +115,14 @@ pub fn Cursor.next<K: Owned + Copy, V: Owned + Copy, E>(
     if overlay.has_valid_order() { not (old self).has_walked_past(start, overlay) }
   }
 
-  if not @is_in_transaction_of(overlay) {
-    @ahead = ReadAhead {}
-    @retry = none
-    @overlay_id = overlay.id
-    @transaction = overlay.transaction
-  }
+  if not @is_in_transaction_of(overlay) { @start_afresh(overlay) }
 
   // These only go back into the cursor along with an entry, since a later rollback may bring back
-  // the deleted keys that they skip. A retry skips them too, so it's only good for its revision.
+  // the deleted keys that they skip.
   var rest = copy @rest, ahead = replace(edit @ahead, ReadAhead {})
-  if @retry is some(retry) {
-    if retry.revision == overlay.revision { rest.start = retry.start }
-    @retry = none
-  }
+  @resume_from_bookmark(edit rest, overlay)
 
-  var has_passed_range = false
+  var has_skipped_deleted_range = false
   loop {
     invariant every source: Source<K, V> {
       if (old self).reads(source, overlay, scan) {
@@ -136,13 +132,10 @@ pub fn Cursor.next<K: Owned + Copy, V: Owned + Copy, E>(
     }
 
     change = overlay.first_change_from(rest.start)
-    if ahead.entries.is_empty()
-        and not ahead.is_complete
-        and not is_inside_range(rest.start, change, has_passed_range, overlay.order) {
+    if ahead.needs_page()
+        and not can_put_off_scan(rest.start, change, has_skipped_deleted_range, overlay.order) {
       if overlay.order.is_empty(rest) { break }
-      @retry = Retry { start: rest.start, revision: overlay.revision }
-      ahead = ReadAhead.of(scan(rest), rest.start, overlay.order)
-      @retry = none
+      ahead = @read_page(rest, overlay, scan)
     }
 
     next = ahead.merge_next(change, rest.end, overlay) else break
@@ -153,17 +146,83 @@ pub fn Cursor.next<K: Owned + Copy, V: Owned + Copy, E>(
         return (key, value)
       }
       :delete(key) => rest.start = :excluding(key)
-      :delete_range(range) => {
-        start = range.end.opposite() else break
-        if not overlay.order.is_lower(start.as_start(), rest.end.as_end()) { break }
-        rest.start = start
-        has_passed_range = true
+      :delete_range(deleted) => {
+        rest.start = start_after(deleted, rest.end, overlay.order) else break
+        has_skipped_deleted_range = true
       }
     }
   }
 
-  @retry = Retry { start: rest.start, revision: overlay.revision }
+  @leave_bookmark(rest.start, overlay)
   none
+}
+
+// Whether the last step was in an overlay's current transaction, so the source is still the same.
+inline fn Cursor.is_in_transaction_of(self, overlay: Overlay<K, V>) -> Bool {
+  @overlay_id == overlay.id and @transaction == overlay.transaction
+}
+
+// Keeps the cursor's position, and drops all that it learned in another transaction.
+inline fn Cursor.start_afresh(edit self, overlay: Overlay<K, V>) {
+  @ahead = ReadAhead {}
+  @bookmark = none
+  @overlay_id = overlay.id
+  @transaction = overlay.transaction
+}
+
+// Uses up any bookmark. `rest` only moves up to it if the overlay hasn't changed since it was left.
+inline fn Cursor.resume_from_bookmark(edit self, edit rest: KeyRange<K>, overlay: Overlay<K, V>) {
+  if @bookmark is some(bookmark) {
+    if bookmark.revision == overlay.revision { rest.start = bookmark.start }
+    @bookmark = none
+  }
+}
+
+inline fn Cursor.leave_bookmark(edit self, take start: Bound<K>, overlay: Overlay<K, V>) {
+  proved require @ahead.needs_page()
+
+  @bookmark = Bookmark { start, revision: overlay.revision }
+}
+
+// Scans a range. If that fails or the page is refused, a bookmark stays at the range's start.
+inline fn Cursor.read_page<K: Owned + Copy, V: Owned + Copy, E>(
+  edit self,
+  range: KeyRange<K>,
+  overlay: Overlay<K, V>,
+  scan: fn(KeyRange<K>) -> List<(K, V)> fails E,
+) -> ReadAhead<K, V> fails E | ScanOutOfOrder {
+  proved require @ahead.needs_page()
+
+  @leave_bookmark(range.start, overlay)
+  ahead = ReadAhead.of(scan(range), range.start, overlay.order)
+  @bookmark = none
+  ahead
+}
+
+// Whether a step that has got to `start` takes the next change without scanning first. That's safe
+// if the change covers `start`, since no entry of the source can then come before it. A step only
+// does it for a deleted range, or once it has skipped one, as at a put that split it. So it doesn't
+// read through deleted ranges, but does scan if it merely begins at a written key.
+inline fn can_put_off_scan<K: Owned, V: Owned>(
+  start: Bound<K>,
+  next: read Change<K, V>?,
+  has_skipped_deleted_range: Bool,
+  order: KeyOrder<K>,
+) -> Bool {
+  next is some(change)
+    and (has_skipped_deleted_range or change is :delete_range(_))
+    and not change.starts_after(start.as_start(), order)
+}
+
+// Returns where the keys between a deleted range and `end` start, or none if there aren't any. A
+// step then stops in front of the range, so that it never goes on to the changes past `end`.
+inline fn start_after<K: Owned + Copy>(
+  deleted: KeyRange<K>,
+  end: Bound<K>,
+  order: KeyOrder<K>,
+) -> Bound<K>? {
+  start = try deleted.end.opposite()
+  if order.is_empty_between(start, end) { none } else { start }
 }
 
 inline fn Overlay.first_change_from(self, start: Bound<K>) -> read Change<K, V>? {
@@ -175,24 +234,8 @@ inline fn Overlay.first_change_from(self, start: Bound<K>) -> read Change<K, V>?
   @pending.first_from(start.as_start(), @order)
 }
 
-// Whether a step that has got to `start` is in a deleted range, or at a put that split one, so that
-// the source has nothing to show before the next change. That's also so where a cursor starts at a
-// written key, but skipping that scan would change the scans of an overlay that has no ranges.
-fn is_inside_range<K: Owned, V: Owned>(
-  start: Bound<K>,
-  next: read Change<K, V>?,
-  has_passed_range: Bool,
-  order: KeyOrder<K>,
-) -> Bool {
-  next is some(change)
-    and (has_passed_range or change is :delete_range(_))
-    and not change.starts_after(start.as_start(), order)
-}
-
-// Whether the last step was in an overlay's current transaction, so the source is still the same.
-fn Cursor.is_in_transaction_of(self, overlay: Overlay<K, V>) -> Bool {
-  @overlay_id == overlay.id and @transaction == overlay.transaction
-}
+// Whether the page is used up, and the source may have more.
+inline fn ReadAhead.needs_page(self) -> Bool { @entries.is_empty() and not @is_complete }
 
 fn ReadAhead.of(take page: List<(K, V)>, start: Bound<K>, order: KeyOrder<K>) -> ReadAhead<K, V> {
   claim every source: Source<K, V>, range: KeyRange<K> {
@@ -231,7 +274,7 @@ fn ReadAhead.of(take page: List<(K, V)>, start: Bound<K>, order: KeyOrder<K>) ->
 // Returns the earlier of the source's next entry and the next pending change, or none if that's a
 // key past `end`. A change wins over the entries that it covers, which are dropped. Its value may
 // be large, so it's only copied if it's returned.
-fn ReadAhead.merge_next<K: Owned + Copy, V: Owned + Copy>(
+inline fn ReadAhead.merge_next<K: Owned + Copy, V: Owned + Copy>(
   edit self,
   pending: read Change<K, V>?,
   end: Bound<K>,
@@ -395,11 +438,11 @@ spec fn Source.is_read_by<K: Owned, V: Owned, E>(
   }
 }
 
-// Whether a start is the cursor's, its retry's, just after a key that isn't past its end, or
+// Whether a start is the cursor's, its bookmark's, just after a key that isn't past its end, or
 // after a deleted range with some of the cursor's range still to come.
 spec fn Cursor.may_look_from(self, start: Bound<K>, order: KeyOrder<K>) -> Bool {
   identical(start, @rest.start)
-    or (@retry is some(retry) and identical(start, retry.start))
+    or (@bookmark is some(bookmark) and identical(start, bookmark.start))
     or (start is :excluding(key) and not order.has_passed(key, @rest.end))
     or not order.is_empty(KeyRange { start, end: @rest.end })
 }
@@ -407,9 +450,9 @@ spec fn Cursor.may_look_from(self, start: Bound<K>, order: KeyOrder<K>) -> Bool 
 // Whether the last step got beyond a start without finding an entry, in the overlay as it is now.
 spec fn Cursor.has_walked_past(self, start: Bound<K>, overlay: Overlay<K, V>) -> Bool {
   @is_in_transaction_of(overlay)
-    and @retry is some(retry)
-    and retry.revision == overlay.revision
-    and overlay.order.is_lower(start.as_start(), retry.start.as_start())
+    and @bookmark is some(bookmark)
+    and bookmark.revision == overlay.revision
+    and overlay.order.is_lower(start.as_start(), bookmark.start.as_start())
 }
 
 // Whether the only change to a range's keys, if there's any, is a deleted range that reaches its
@@ -424,12 +467,13 @@ spec fn Overlay.has_nothing_to_pass(self, range: KeyRange<K>) -> Bool {
   }
 }
 
-// Whether the cursor's page is the source's, and going on from its retry would miss nothing.
+// Whether the cursor's page is the source's, and going on from its bookmark would miss nothing.
 internal spec fn Cursor.is_in_step(self, source: Source<K, V>, overlay: Overlay<K, V>) -> Bool {
   @ahead.is_at(@rest, source, overlay.order)
-    and (@retry is not some(retry)
-      or retry.revision < overlay.revision
-      or (retry.revision == overlay.revision and overlay.skips_nothing(@rest, retry.start, source)))
+    and (@bookmark is not some(bookmark)
+      or bookmark.revision < overlay.revision
+      or (bookmark.revision == overlay.revision
+        and overlay.skips_nothing(@rest, bookmark.start, source)))
 }
 
 // Whether the comparison is valid, and the scan reads this source. What the cursor has learned has

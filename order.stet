@@ -115,5 +115,10 @@ pub fn KeyOrder.is_empty(self, range: KeyRange<K>) -> Bool {
     }
   }
 
-  not @is_lower(range.start.as_start(), range.end.as_end())
+  @is_empty_between(range.start, range.end)
+}
+
+// Asks the same of two ends that aren't in one range, which saves copying their keys.
+pub inline fn KeyOrder.is_empty_between(self, start: Bound<K>, end: Bound<K>) -> Bool {
+  not @is_lower(start.as_start(), end.as_end())
 }
