@@ -16,22 +16,31 @@ fn Overlay.write(edit self, take change: Change<K, V>) {
 
   @revision += 1
   refused = @try_add(change) else return
-  if refused is :put(key, value) {
-    @split_range(key, some(value))
-  } else {
-    @merge_deletion(refused)
-  }
+  if refused is :put(key, value) { @put_in_range(key, value) } else { @merge_deletion(refused) }
 }
 
-// Takes a key out of the deleted range that it's in, and keeps what's left of that on each side. If
-// there's a value, the key is put. That comes first, since adding it between the pieces was slower.
-fn Overlay.split_range(edit self, take key: K, take value: V?) {
-  claim @is_edit_of(old self, 6)
-  claim match old value {
-    some(written) => @makes_write(old self, :put(old key, written))
-    none => @leaves_out(old self, old key)
-  }
+// Splits a deleted range around a put. That's added first, since adding it between the pieces was
+// slower.
+fn Overlay.put_in_range(edit self, take key: K, take value: V) {
+  claim @is_edit_of(old self, 6) and @makes_write(old self, :put(old key, old value))
 
+  (below, above) = @remove_range_around(key)
+  @add(:put(key, value))
+  @add_piece(below)
+  @add_piece(above)
+}
+
+// Splits a deleted range around a key, which is left with no change.
+fn Overlay.forget_in_range(edit self, key: K) {
+  claim @is_edit_of(old self, 4) and @leaves_out(old self, key)
+
+  (below, above) = @remove_range_around(key)
+  @add_piece(below)
+  @add_piece(above)
+}
+
+// Removes the deleted range that a key is in, and returns its pieces on each side of the key.
+inline fn Overlay.remove_range_around(edit self, key: K) -> (KeyRange<K>, KeyRange<K>) {
   :delete_range(range) = @pending.get(key, @order) else panic("this key is in a range")
   proof if @has_valid_order() {
     changes.pieces_make_up_range<K, V>(range, key, @order)
@@ -41,9 +50,11 @@ fn Overlay.split_range(edit self, take key: K, take value: V?) {
   below = KeyRange { ..range, end: :excluding(key) }
   above = KeyRange { ..range, start: :excluding(key) }
   @remove(:including(key))
-  if take value is some(written) { @add(:put(key, written)) }
-  if not @order.is_empty(below) { @add(:delete_range(below)) }
-  if not @order.is_empty(above) { @add(:delete_range(above)) }
+  (below, above)
+}
+
+inline fn Overlay.add_piece(edit self, take piece: KeyRange<K>) {
+  if not @order.is_empty(piece) { @add(:delete_range(piece)) }
 }
 
 // Stores a deletion in place of the puts that it covers, as one range with the deletions that it

@@ -201,7 +201,7 @@ pub fn Overlay.forget(edit self, take key: K) {
   }
 
   @revision += 1
-  if is_in_range { @split_range(key, value: none) } else { @remove(:including(key)) }
+  if is_in_range { @forget_in_range(key) } else { @remove(:including(key)) }
 }
 
 // With `<=`, no key would be the same as itself, and reads would silently miss every write.
