@@ -6,7 +6,7 @@ part of overlay
 internal spec fn Overlay.key_order(self) -> KeyOrder<K> { @order }
 internal spec fn Overlay.given_id(self) -> Int? { @id }
 
-// How many old values are kept for rollbacks, now and when an open savepoint was made.
+// How many items the undo log has, now and when an open savepoint was made.
 internal spec fn Overlay.undo_count(self) -> Int { @undo_log.size }
 
 internal spec fn Overlay.saved_undo_count(self, savepoint: Savepoint<K, V>) -> Int {
@@ -103,19 +103,27 @@ pub spec fn Overlay.is_blank(self) -> Bool {
 pub spec fn Overlay.has_written(self, before: Overlay<K, V>, change: Change<K, V>) -> Bool {
   @marks == before.marks
     and @makes_write(before, change)
-    and @item_count() <= before.item_count() + 6
-    and if @has_valid_order() and before.has_no_range() and change is not :delete_range(_) {
-      @has_no_range() and @undo_count() <= before.undo_count() + 1
-    }
+    and @has_grown_little(before, is_range: change is :delete_range(_))
 }
 
 // Whether a key has lost its change, while other keys and the savepoints were left alone, and no
 // more was stored than for a write.
 pub spec fn Overlay.has_forgotten(self, before: Overlay<K, V>, key: K) -> Bool {
-  @marks == before.marks
-    and @leaves_out(before, key)
-    and @item_count() <= before.item_count() + 6
-    and if @has_valid_order() and before.has_no_range() {
+  @marks == before.marks and @leaves_out(before, key) and @has_grown_little(before, is_range: false)
+}
+
+// Adding a change stores at most a node and an undo item. Removing one trades its node for at most
+// an undo item, so only additions make an overlay grow.
+const items_per_addition = 2
+
+// A put in a deleted range adds the most changes: itself, and a piece of the range on each side.
+const max_additions_per_write = 3
+
+// Whether no more was stored than one write may store. Where no range is involved, that logs at
+// most one item.
+spec fn Overlay.has_grown_little(self, before: Overlay<K, V>, is_range: Bool) -> Bool {
+  @item_count() <= before.item_count() + items_per_addition * max_additions_per_write
+    and if @has_valid_order() and before.has_no_range() and not is_range {
       @has_no_range() and @undo_count() <= before.undo_count() + 1
     }
 }
@@ -167,9 +175,10 @@ spec fn Overlay.has_same_frame(self, before: Overlay<K, V>) -> Bool {
     and @transaction == before.transaction
 }
 
-// Whether only the tree and the log have changed, by at most `growth` items, and in a way that a
-// rollback undoes.
-spec fn Overlay.is_edit_of(self, before: Overlay<K, V>, growth: Int) -> Bool {
+// Whether only the tree and the log have changed, in a way that a rollback undoes, and have grown
+// by no more than it takes to add that many changes.
+spec fn Overlay.is_edit_of(self, before: Overlay<K, V>, additions: Int) -> Bool {
+  growth = items_per_addition * additions
   @has_same_frame(before)
     and @revision == before.revision
     and @pending.count() + @undo_count() <= before.pending.count() + before.undo_count() + growth

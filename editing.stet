@@ -22,7 +22,7 @@ fn Overlay.write(edit self, take change: Change<K, V>) {
 // Splits a deleted range around a put. That's added first, since adding it between the pieces was
 // slower.
 fn Overlay.put_in_range(edit self, take key: K, take value: V) {
-  claim @is_edit_of(old self, 6) and @makes_write(old self, :put(old key, old value))
+  claim @is_edit_of(old self, additions: 3) and @makes_write(old self, :put(old key, old value))
 
   (below, above) = @remove_range_around(key)
   @add(:put(key, value))
@@ -32,7 +32,7 @@ fn Overlay.put_in_range(edit self, take key: K, take value: V) {
 
 // Splits a deleted range around a key, which is left with no change.
 fn Overlay.forget_in_range(edit self, key: K) {
-  claim @is_edit_of(old self, 4) and @leaves_out(old self, key)
+  claim @is_edit_of(old self, additions: 2) and @leaves_out(old self, key)
 
   (below, above) = @remove_range_around(key)
   @add_piece(below)
@@ -65,11 +65,11 @@ fn Overlay.merge_deletion(edit self, take deletion: Change<K, V>) {
     deletion.is_well_formed(@order) and @pending.has_range_clash(deletion, @order)
   }
 
-  claim @is_edit_of(old self, 2) and @makes_write(old self, old deletion)
+  claim @is_edit_of(old self, additions: 1) and @makes_write(old self, old deletion)
 
   var merged = deletion
   while @pending.clash_with(merged, @order) is some(clash) {
-    invariant @is_edit_of(old self, 0) and merged is not :put(_, _)
+    invariant @is_edit_of(old self, additions: 0) and merged is not :put(_, _)
     invariant if @has_valid_order() {
       merged.is_well_formed(@order)
         and (merged is :delete_range(_) or @pending.has_range_clash(merged, @order))
@@ -107,7 +107,7 @@ fn Overlay.merge_deletion(edit self, take deletion: Change<K, V>) {
 // Returns the change if the tree refuses it.
 inline fn Overlay.try_add(edit self, take change: Change<K, V>) -> Change<K, V>? {
   proved require if @has_valid_order() { change.is_well_formed(@order) }
-  claim @is_edit_of(old self, 2) and @undo_log.size <= old @undo_log.size + 1
+  claim @is_edit_of(old self, additions: 1) and @undo_log.size <= old @undo_log.size + 1
   claim if result is some(refused) { identical(refused, old change) and identical(self, old self) }
   claim if @has_valid_order() {
     if result is none {
@@ -139,7 +139,7 @@ inline fn Overlay.try_add(edit self, take change: Change<K, V>) -> Change<K, V>?
 
 fn Overlay.add(edit self, take change: Change<K, V>) {
   proved require if @has_valid_order() { change.is_well_formed(@order) }
-  claim @is_edit_of(old self, 2)
+  claim @is_edit_of(old self, additions: 1)
   claim if @has_valid_order() { @has_added(old self, old change) }
 
   if @try_add(change) is not none { panic("room was made for this change") }
@@ -147,7 +147,7 @@ fn Overlay.add(edit self, take change: Change<K, V>) {
 
 // Removes the change that covers the first of the keys from `start` on.
 fn Overlay.remove(edit self, start: Bound<K>) {
-  claim @is_edit_of(old self, 0)
+  claim @is_edit_of(old self, additions: 0)
   claim if @has_valid_order() {
     every each: Change<K, V> {
       @pending.has(each) == ((old @pending).has(each) and not each.holds(start.as_start(), @order))
