@@ -1,8 +1,30 @@
 // Laws about several calls. This file is only here for its proofs, and users can't import it.
+//
+// Its sections are comparisons, writes and savepoints, reads and iteration, forgetting, and ids.
 
 import ./change { Change, is_in_key_order, last_write }
 import ./order { Cut, KeyOrder }
 import ./overlay { Cursor, KeyRange, Overlay, Savepoint, Source, ascending, is_rising }
+
+// Comparisons.
+
+// The other claims assume a valid comparison, so they'd say nothing if none were. `ascending` is.
+pub fn new_ascending() -> Overlay<Int, Int> {
+  claim result.has_valid_order()
+  claim every a: Int, b: Int { result.key_order().is_before(a, b) == (a < b) }
+
+  Overlay.new(ascending)
+}
+
+// Floats are the only values that `<` doesn't always put in order. Even for those, `ascending`
+// never takes two different keys for one, which would let a write of one replace the other's.
+pub fn floats_tie(a: F64, b: F64) -> Bool {
+  claim result == (a == b)
+
+  not ascending(a, b) and not ascending(b, a)
+}
+
+// Writes and savepoints.
 
 // A rollback or a release names any savepoint so far, open or stale, by its number from 0.
 pub type Step =
@@ -256,6 +278,59 @@ pub fn run_transaction(order: KeyOrder<Int>, steps: [Step]) -> Outcome {
   Outcome { before_commit, change_set: edits.commit(), refusals }
 }
 
+// Two deletions in a change set never overlap or meet. Where one ends at the key at which the next
+// starts, both exclude it.
+pub proof fn deletions_never_meet(
+  first: Change<Int, Int>,
+  second: Change<Int, Int>,
+  order: KeyOrder<Int>,
+) {
+  require order.is_valid(), is_in_key_order([first, second], order)
+  require first is not :put(_, _), second is not :put(_, _)
+  claim match (first.end(), second.start()) {
+    (:unbounded, _) | (_, :unbounded) => false
+    (:excluding(end), :excluding(start)) => not order.is_before(start, end)
+    (:including(end) | :excluding(end), :including(start) | :excluding(start)) =>
+      order.is_before(end, start)
+  }
+}
+
+// Opens a savepoint in any overlay, takes any turns and rolls back. If the savepoint is still open,
+// the change set is exactly what it was.
+pub fn rollback_after_turns(edit edits: Overlay<Int, Int>, turns: [Turn]) -> Bool {
+  proved require edits.has_valid_order()
+  claim if result { identical(edits.change_set(), (old edits).change_set()) }
+
+  start = edits.savepoint()
+  spec saved = edits
+  for turn in turns {
+    invariant identical(edits.key_order(), saved.key_order()) and edits.has_valid_order()
+    invariant if edits.is_open(start) {
+      edits.goes_back_to(start, saved)
+    } else {
+      edits.is_stale(start)
+    }
+
+    match turn {
+      :advance(_) => {}  // A cursor can't edit the overlay.
+      :put(key, value) => edits.put(key, value)
+      :delete(key) => edits.delete(key)
+      :delete_range(range) => edits.delete_range(range)
+      :forget(key) => edits.forget(key)
+      :savepoint => _ = edits.savepoint()
+      :rollback(savepoint) => edits.rollback(savepoint) catch _ {}
+      :release(savepoint) => edits.release(savepoint) catch _ {}
+      :discard => edits.discard()
+    }
+  }
+
+  edits.rollback(start) catch _ { return false }
+  proof overlay.same_entries_same_change_set(edits, saved)
+  true
+}
+
+// Reads and iteration.
+
 // A call that takes a function is only proved for the functions that it's given. These calls give
 // them every function that has no effects, including those that fail.
 
@@ -294,22 +369,6 @@ pub fn entries_from_any(
   claim before AnySource.scan(_, asked) { not edits.key_order().is_empty(asked) }
 
   edits.entries(range, rest => source.scan(rest))
-}
-
-// The other claims assume a valid comparison, so they'd say nothing if none were. `ascending` is.
-pub fn new_ascending() -> Overlay<Int, Int> {
-  claim result.has_valid_order()
-  claim every a: Int, b: Int { result.key_order().is_before(a, b) == (a < b) }
-
-  Overlay.new(ascending)
-}
-
-// Floats are the only values that `<` doesn't always put in order. Even for those, `ascending`
-// never takes two different keys for one, which would let a write of one replace the other's.
-pub fn floats_tie(a: F64, b: F64) -> Bool {
-  claim result == (a == b)
-
-  not ascending(a, b) and not ascending(b, a)
 }
 
 // The claims about iteration assume a scan that follows the rules, so they'd say nothing if no real
@@ -351,6 +410,93 @@ pub fn iterate_rows(
 
   edits.entries(range, rest => scan_rows(rows, order, page_size, rest))
 }
+
+// A cursor's step is given a scan that fails for any ranges. A rollback or a release names any
+// savepoint at all.
+pub type Turn =
+  | advance(fn(KeyRange<Int>) -> Bool)
+  | put(Int, Int)
+  | delete(Int)
+  | delete_range(KeyRange<Int>)
+  | forget(Int)
+  | savepoint
+  | rollback(Savepoint<Int, Int>)
+  | release(Savepoint<Int, Int>)
+  | discard
+
+// Takes any turns over `rows`, and then a step whose scan works. That gives the first entry that
+// the overlay now shows in the rest of the range, whatever failed or changed before it.
+pub fn step_after_turns(
+  edit edits: Overlay<Int, Int>,
+  order: KeyOrder<Int>,
+  rows: [(Int, Int)],
+  page_size: Size,
+  range: KeyRange<Int>,
+  turns: [Turn],
+) -> ProofOnly<Bool> {
+  proved require identical(edits.key_order(), order) and order.is_valid()
+  proved require is_rising(rows, order) and page_size > 0
+  claim succeeds and result
+
+  spec source = Source<Int, Int> { entries: rows }
+  var cursor = Cursor<Int, Int>.new(range)
+  for turn in turns {
+    invariant identical(edits.key_order(), order) and cursor.is_in_step(source, edits)
+
+    match turn {
+      :advance(is_down) => _ = cursor.next(edits, rest => {
+        if is_down(rest) { fail SourceDown {} }
+        scan_rows(rows, order, page_size, rest)
+      }) catch _ {
+        none
+      }
+      :put(key, value) => edits.put(key, value)
+      :delete(key) => edits.delete(key)
+      :delete_range(deleted) => edits.delete_range(deleted)
+      :forget(key) => edits.forget(key)
+      :savepoint => _ = edits.savepoint()
+      :rollback(savepoint) => edits.rollback(savepoint) catch _ {}
+      :release(savepoint) => edits.release(savepoint) catch _ {}
+      :discard => edits.discard()
+    }
+  }
+
+  spec unvisited = cursor.unvisited()
+  entry = cursor.next(edits, rest => scan_rows(rows, order, page_size, rest))
+  proof_only(edits.shows_first(entry, unvisited, source))
+}
+
+// Takes a step over any source, commits, and takes another over `rows`. It returns the first step's
+// key and the second's entry. Nothing that was read before the commit is shown after it, or hides a
+// row.
+pub fn step_across_commit(
+  take edits: Overlay<Int, Int>,
+  order: KeyOrder<Int>,
+  before: AnySource,
+  rows: [(Int, Int)],
+  page_size: Size,
+) -> (Int, (Int, Int)?)? {
+  proved require identical(edits.key_order(), order) and order.is_valid()
+  proved require is_rising(rows, order) and page_size > 0
+  claim if succeeds and result is some((last_key, some(entry))) {
+    rows.has(entry) and order.is_before(last_key, entry.0)
+  }
+
+  claim if succeeds and result is some((last_key, next)) {
+    every row in rows {
+      if order.is_before(last_key, row.0) {
+        next is some(entry) and not order.is_before(row.0, entry.0)
+      }
+    }
+  }
+
+  var cursor = Cursor<Int, Int>.new()
+  (last_key, _) = try cursor.next(edits, range => before.try_scan(range) else fail SourceDown {})
+  _ = edits.commit()
+  (last_key, cursor.next(edits, rest => scan_rows(rows, order, page_size, rest)))
+}
+
+// Forgetting.
 
 // Forgets a key in any overlay, and reads it by any spelling. No entry of the change set covers it,
 // and the read gives what the lookup does.
@@ -421,35 +567,7 @@ pub fn look_around_forgetting(
   (before, after)
 }
 
-// Takes a step over any source, commits, and takes another over `rows`. It returns the first step's
-// key and the second's entry. Nothing that was read before the commit is shown after it, or hides a
-// row.
-pub fn step_across_commit(
-  take edits: Overlay<Int, Int>,
-  order: KeyOrder<Int>,
-  before: AnySource,
-  rows: [(Int, Int)],
-  page_size: Size,
-) -> (Int, (Int, Int)?)? {
-  proved require identical(edits.key_order(), order) and order.is_valid()
-  proved require is_rising(rows, order) and page_size > 0
-  claim if succeeds and result is some((last_key, some(entry))) {
-    rows.has(entry) and order.is_before(last_key, entry.0)
-  }
-
-  claim if succeeds and result is some((last_key, next)) {
-    every row in rows {
-      if order.is_before(last_key, row.0) {
-        next is some(entry) and not order.is_before(row.0, entry.0)
-      }
-    }
-  }
-
-  var cursor = Cursor<Int, Int>.new()
-  (last_key, _) = try cursor.next(edits, range => before.try_scan(range) else fail SourceDown {})
-  _ = edits.commit()
-  (last_key, cursor.next(edits, rest => scan_rows(rows, order, page_size, rest)))
-}
+// Ids.
 
 // Tries one overlay's savepoint on another that has a different id, whatever each has been through.
 // It returns whether `is_open`, `rollback` and `release` all refused it.
@@ -484,110 +602,4 @@ pub fn step_across_overlays(
   spec rest = cursor.unvisited()
   entry = cursor.next(edits, range => scan_rows(rows, order, page_size, range))
   proof_only(edits.shows_first(entry, rest, Source<Int, Int> { entries: rows }))
-}
-
-// A cursor's step is given a scan that fails for any ranges. A rollback or a release names any
-// savepoint at all.
-pub type Turn =
-  | advance(fn(KeyRange<Int>) -> Bool)
-  | put(Int, Int)
-  | delete(Int)
-  | delete_range(KeyRange<Int>)
-  | forget(Int)
-  | savepoint
-  | rollback(Savepoint<Int, Int>)
-  | release(Savepoint<Int, Int>)
-  | discard
-
-// Opens a savepoint in any overlay, takes any turns and rolls back. If the savepoint is still open,
-// the change set is exactly what it was.
-pub fn rollback_after_turns(edit edits: Overlay<Int, Int>, turns: [Turn]) -> Bool {
-  proved require edits.has_valid_order()
-  claim if result { identical(edits.change_set(), (old edits).change_set()) }
-
-  start = edits.savepoint()
-  spec saved = edits
-  for turn in turns {
-    invariant identical(edits.key_order(), saved.key_order()) and edits.has_valid_order()
-    invariant if edits.is_open(start) {
-      edits.goes_back_to(start, saved)
-    } else {
-      edits.is_stale(start)
-    }
-
-    match turn {
-      :advance(_) => {}  // A cursor can't edit the overlay.
-      :put(key, value) => edits.put(key, value)
-      :delete(key) => edits.delete(key)
-      :delete_range(range) => edits.delete_range(range)
-      :forget(key) => edits.forget(key)
-      :savepoint => _ = edits.savepoint()
-      :rollback(savepoint) => edits.rollback(savepoint) catch _ {}
-      :release(savepoint) => edits.release(savepoint) catch _ {}
-      :discard => edits.discard()
-    }
-  }
-
-  edits.rollback(start) catch _ { return false }
-  proof overlay.same_entries_same_change_set(edits, saved)
-  true
-}
-
-// Takes any turns over `rows`, and then a step whose scan works. That gives the first entry that
-// the overlay now shows in the rest of the range, whatever failed or changed before it.
-pub fn step_after_turns(
-  edit edits: Overlay<Int, Int>,
-  order: KeyOrder<Int>,
-  rows: [(Int, Int)],
-  page_size: Size,
-  range: KeyRange<Int>,
-  turns: [Turn],
-) -> ProofOnly<Bool> {
-  proved require identical(edits.key_order(), order) and order.is_valid()
-  proved require is_rising(rows, order) and page_size > 0
-  claim succeeds and result
-
-  spec source = Source<Int, Int> { entries: rows }
-  var cursor = Cursor<Int, Int>.new(range)
-  for turn in turns {
-    invariant identical(edits.key_order(), order) and cursor.is_in_step(source, edits)
-
-    match turn {
-      :advance(is_down) => _ = cursor.next(edits, rest => {
-        if is_down(rest) { fail SourceDown {} }
-        scan_rows(rows, order, page_size, rest)
-      }) catch _ {
-        none
-      }
-      :put(key, value) => edits.put(key, value)
-      :delete(key) => edits.delete(key)
-      :delete_range(deleted) => edits.delete_range(deleted)
-      :forget(key) => edits.forget(key)
-      :savepoint => _ = edits.savepoint()
-      :rollback(savepoint) => edits.rollback(savepoint) catch _ {}
-      :release(savepoint) => edits.release(savepoint) catch _ {}
-      :discard => edits.discard()
-    }
-  }
-
-  spec unvisited = cursor.unvisited()
-  entry = cursor.next(edits, rest => scan_rows(rows, order, page_size, rest))
-  proof_only(edits.shows_first(entry, unvisited, source))
-}
-
-// Two deletions in a change set never overlap or meet. Where one ends at the key at which the next
-// starts, both exclude it.
-pub proof fn deletions_never_meet(
-  first: Change<Int, Int>,
-  second: Change<Int, Int>,
-  order: KeyOrder<Int>,
-) {
-  require order.is_valid(), is_in_key_order([first, second], order)
-  require first is not :put(_, _), second is not :put(_, _)
-  claim match (first.end(), second.start()) {
-    (:unbounded, _) | (_, :unbounded) => false
-    (:excluding(end), :excluding(start)) => not order.is_before(start, end)
-    (:including(end) | :excluding(end), :including(start) | :excluding(start)) =>
-      order.is_before(end, start)
-  }
 }
