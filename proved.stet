@@ -4,7 +4,9 @@
 
 import ./change { Change, is_in_key_order, last_write }
 import ./order { Cut, KeyOrder }
-import ./overlay { Cursor, KeyRange, Overlay, Savepoint, Source, ascending, is_rising }
+import ./overlay {
+  Cursor, KeyRange, Overlay, Savepoint, Source, ascending, is_rising, same_entries_same_change_set,
+}
 
 // Comparisons.
 
@@ -26,51 +28,57 @@ pub fn floats_tie(a: F64, b: F64) -> Bool {
 
 // Writes and savepoints.
 
-// A rollback or a release names any savepoint so far, open or stale, by its number from 0.
-pub type Step =
+// Each call that edits an overlay, apart from a commit. `Name` is how it names a savepoint.
+pub type Call<Name: Owned> =
   | put(Int, Int)
   | delete(Int)
   | delete_range(KeyRange<Int>)
   | forget(Int)
   | savepoint
-  | rollback(Size)
-  | release(Size)
+  | rollback(Name)
+  | release(Name)
   | discard
 
+// This names any savepoint so far, open or stale, by its number from 0.
+pub type NumberedCall = Call<Size>
+
+// This names any savepoint at all, even another overlay's.
+pub type AnyCall = Call<Savepoint<Int, Int>>
+
 // A write, or the forgetting of a key, which a rollback undoes in the same way.
-pub type Edit = write(Change<Int, Int>) | forget(Int)
+pub type Update = write(Change<Int, Int>) | forget(Int)
 
 // The last write that covers a key, unless the key has been forgotten since.
-spec fn surviving_write(edits: [Edit], key: Int, order: KeyOrder<Int>) -> Change<Int, Int>? {
-  match try edits.last() {
+spec fn surviving_write(updates: [Update], key: Int, order: KeyOrder<Int>) -> Change<Int, Int>? {
+  match try updates.last() {
     :write(change) if change.covers(key, order) => change
     :forget(forgotten) if order.is_same(key, forgotten) => none
-    else => surviving_write(edits[..edits.size - 1], key, order)
+    else => surviving_write(updates[..updates.size - 1], key, order)
   }
 }
 
-// What SPEC.md says that some steps come to, with no tree and no undo log.
+// What SPEC.md says that some calls come to, with no tree and no undo log.
 pub spec data History {
-  surviving: List<Edit> = [],
-  saved: List<List<Edit>> = [],  // The surviving edits at each savepoint so far.
-  open: List<Int> = [],          // The numbers of the savepoints that aren't stale.
+  surviving: List<Update> = [],
+  saved: List<List<Update>> = [],  // The surviving updates at each savepoint so far.
+  open: List<Int> = [],            // The numbers of the savepoints that aren't stale.
   refusals: Int = 0,
 }
 
-pub spec fn history_of(steps: [Step]) -> History {
-  last = steps.last() else return History {}
-  history_of(steps[..steps.size - 1]).after(last)
+pub spec fn history_of(calls: [NumberedCall]) -> History {
+  last = calls.last() else return History {}
+  history_of(calls[..calls.size - 1]).after(last)
 }
 
-pub spec fn History.after(self, step: Step) -> History {
-  match step {
-    :put(key, value) => History { ..self, surviving: @surviving + [Edit.write(:put(key, value))] }
-    :delete(key) => History { ..self, surviving: @surviving + [Edit.write(:delete(key))] }
+pub spec fn History.after(self, call: NumberedCall) -> History {
+  match call {
+    :put(key, value) => History { ..self, surviving: @surviving + [Update.write(:put(key, value))] }
+    :delete(key) => History { ..self, surviving: @surviving + [Update.write(:delete(key))] }
     :delete_range(range) => History {
       ..self,
-      surviving: @surviving + [Edit.write(:delete_range(range))],
+      surviving: @surviving + [Update.write(:delete_range(range))],
     }
-    :forget(key) => History { ..self, surviving: @surviving + [Edit.forget(key)] }
+    :forget(key) => History { ..self, surviving: @surviving + [Update.forget(key)] }
     :savepoint => History { ..self, saved: @saved + [@surviving], open: @open + [@saved.size] }
     :rollback(number) | :release(number) if number >= @saved.size => self
     :rollback(number) | :release(number) if not @open.has(number) => History {
@@ -101,77 +109,77 @@ spec fn has_same_effect(entry: Change<Int, Int>?, write: Change<Int, Int>?) -> B
     or (entry is some(:delete(_)) and write is some(:delete_range(_)))
 }
 
-spec fn has_range(writes: [Edit]) -> Bool {
-  any write in writes { write is :write(:delete_range(_)) }
+spec fn has_range(updates: [Update]) -> Bool {
+  any update in updates { update is :write(:delete_range(_)) }
 }
 
-// Whether an overlay holds what some writes come to, and stores no more than they call for.
-spec fn is_outcome_of(edits: Overlay<Int, Int>, writes: [Edit], order: KeyOrder<Int>) -> Bool {
+// Whether an overlay holds what some updates come to, and stores no more than they call for.
+spec fn is_outcome_of(overlay: Overlay<Int, Int>, updates: [Update], order: KeyOrder<Int>) -> Bool {
   opaque
 
   (every key: Int {
-    has_same_effect(edits.entry_at(:below(key)), surviving_write(writes, key, order))
+    has_same_effect(overlay.entry_at(:below(key)), surviving_write(updates, key, order))
   })
-    and edits.item_count() <= 6 * writes.size
-    and (has_range(writes) or (edits.has_no_range() and edits.undo_count() <= writes.size))
+    and overlay.item_count() <= 6 * updates.size
+    and (has_range(updates) or (overlay.has_no_range() and overlay.undo_count() <= updates.size))
 }
 
 proof fn outcome_after_write(
   before: Overlay<Int, Int>,
-  edits: Overlay<Int, Int>,
-  writes: [Edit],
+  overlay: Overlay<Int, Int>,
+  updates: [Update],
   write: Change<Int, Int>,
   order: KeyOrder<Int>,
 ) {
   require order.is_valid(),
-    identical(edits.key_order(), order),
-    is_outcome_of(before, writes, order)
+    identical(overlay.key_order(), order),
+    is_outcome_of(before, updates, order)
   require match write {
-    :delete_range(range) if order.is_empty(range) => identical(edits, before)
-    :delete_range(range) => edits.has_written(before, change.deletion_of<Int, Int>(range, order))
-    else => edits.has_written(before, write)
+    :delete_range(range) if order.is_empty(range) => identical(overlay, before)
+    :delete_range(range) => overlay.has_written(before, change.deletion_of<Int, Int>(range, order))
+    else => overlay.has_written(before, write)
   }
 
-  claim is_outcome_of(edits, writes + [Edit.write(write)], order)
+  claim is_outcome_of(overlay, updates + [Update.write(write)], order)
 }
 
 proof fn outcome_after_forgetting(
   before: Overlay<Int, Int>,
-  edits: Overlay<Int, Int>,
-  writes: [Edit],
+  overlay: Overlay<Int, Int>,
+  updates: [Update],
   key: Int,
   order: KeyOrder<Int>,
 ) {
   require order.is_valid(),
-    identical(edits.key_order(), order),
-    is_outcome_of(before, writes, order)
-  require edits.has_forgotten(before, key)
-  claim is_outcome_of(edits, writes + [Edit.forget(key)], order)
+    identical(overlay.key_order(), order),
+    is_outcome_of(before, updates, order)
+  require overlay.has_forgotten(before, key)
+  claim is_outcome_of(overlay, updates + [Update.forget(key)], order)
 }
 
 proof fn outcome_is_kept(
   before: Overlay<Int, Int>,
-  edits: Overlay<Int, Int>,
-  writes: [Edit],
+  overlay: Overlay<Int, Int>,
+  updates: [Update],
   order: KeyOrder<Int>,
 ) {
-  require is_outcome_of(before, writes, order), edits.undo_count() <= before.undo_count()
+  require is_outcome_of(before, updates, order), overlay.undo_count() <= before.undo_count()
   require order.is_valid(),
     identical(before.key_order(), order),
-    identical(edits.key_order(), order)
-  require every cut: Cut<Int> { identical(edits.entry_at(cut), before.entry_at(cut)) }
-  claim is_outcome_of(edits, writes, order)
+    identical(overlay.key_order(), order)
+  require every cut: Cut<Int> { identical(overlay.entry_at(cut), before.entry_at(cut)) }
+  claim is_outcome_of(overlay, updates, order)
 
-  overlay.same_entries_same_change_set(edits, before)
+  same_entries_same_change_set(overlay, before)
 }
 
-// Takes any steps, and commits. Just the stale savepoints are refused, and the change set does to
+// Makes any calls, and commits. Just the stale savepoints are refused, and the change set does to
 // each key what the surviving writes would.
-pub fn run_transaction(order: KeyOrder<Int>, steps: [Step]) -> Outcome {
-  spec surviving = history_of(steps).surviving
+pub fn run_transaction(order: KeyOrder<Int>, calls: [NumberedCall]) -> Outcome {
+  spec surviving = history_of(calls).surviving
 
   proved require order.is_valid()
-  claim result.refusals == history_of(steps).refusals
+  claim result.refusals == history_of(calls).refusals
   claim is_in_key_order(result.change_set, order)
   claim every key: Int {
     has_same_effect(
@@ -193,89 +201,94 @@ pub fn run_transaction(order: KeyOrder<Int>, steps: [Step]) -> Outcome {
     change.each_entry_stands_alone(result.change_set, order)
   }
 
-  // What's stored goes by how many edits survive, and not by how many keys they cover.
+  // What's stored goes by how many updates survive, and not by how many keys they cover. The 6
+  // is README.md's promise, so it isn't taken from the code.
   claim result.before_commit.item_count() <= 6 * surviving.size
 
-  // With no ranges, each key's change is its surviving write. Each edit logged at most one item.
+  // With no ranges, each key's change is its surviving write. Each update logged at most one item.
   claim if not has_range(surviving) {
     result.before_commit.undo_count() <= surviving.size and every key: Int {
       last_write(result.change_set, key, order) == surviving_write(surviving, key, order)
     }
   }
 
-  var edits = Overlay<Int, Int>.new(order.is_before)
+  var overlay = Overlay<Int, Int>.new(order.is_before)
   var savepoints = List<Savepoint<Int, Int>>(), refusals = 0
   spec var history = History {}
   spec var copies: [Overlay<Int, Int>] = []  // The overlay at each savepoint so far.
-  for done, step in steps {
-    invariant history == history_of(steps[..done])
+  for done, call in calls {
+    invariant history == history_of(calls[..done])
     invariant refusals == history.refusals and savepoints.size == history.saved.size
-    invariant identical(edits.key_order(), order) and copies.size == savepoints.size
-    invariant is_outcome_of(edits, history.surviving, order)
+    invariant identical(overlay.key_order(), order) and copies.size == savepoints.size
+    invariant is_outcome_of(overlay, history.surviving, order)
     invariant every number, earlier in copies {
       is_outcome_of(earlier, history.saved[number], order)
     }
 
     invariant every number in history.open { 0 <= number < savepoints.size }
     invariant every number, savepoint in savepoints {
-      if history.open.has(number) { edits.is_open(savepoint) } else { edits.is_stale(savepoint) }
+      if history.open.has(number) {
+        overlay.is_open(savepoint)
+      } else {
+        overlay.is_stale(savepoint)
+      }
     }
 
     invariant every number, savepoint in savepoints {
-      if edits.is_open(savepoint) { edits.goes_back_to(savepoint, copies[number]) }
+      if overlay.is_open(savepoint) { overlay.goes_back_to(savepoint, copies[number]) }
     }
 
     invariant every later, inner in savepoints {
       every earlier in 0..later {
-        if edits.is_open(savepoints[earlier]) and edits.is_open(inner) {
+        if overlay.is_open(savepoints[earlier]) and overlay.is_open(inner) {
           savepoints[earlier].is_outside(inner)
         }
       }
     }
 
-    spec before = edits
-    spec writes = history.surviving
-    spec history = history.after(step)
-    match step {
+    spec before = overlay
+    spec updates = history.surviving
+    spec history = history.after(call)
+    match call {
       :put(key, value) => {
-        edits.put(key, value)
-        proof outcome_after_write(before, edits, writes, :put(key, value), order)
+        overlay.put(key, value)
+        proof outcome_after_write(before, overlay, updates, :put(key, value), order)
       }
       :delete(key) => {
-        edits.delete(key)
-        proof outcome_after_write(before, edits, writes, :delete(key), order)
+        overlay.delete(key)
+        proof outcome_after_write(before, overlay, updates, :delete(key), order)
       }
       :delete_range(range) => {
-        edits.delete_range(range)
-        proof outcome_after_write(before, edits, writes, :delete_range(range), order)
+        overlay.delete_range(range)
+        proof outcome_after_write(before, overlay, updates, :delete_range(range), order)
       }
       :forget(key) => {
-        edits.forget(key)
-        proof outcome_after_forgetting(before, edits, writes, key, order)
+        overlay.forget(key)
+        proof outcome_after_forgetting(before, overlay, updates, key, order)
       }
       :savepoint => {
-        savepoints.push(edits.savepoint())
-        spec copies = copies + [edits]
-        proof outcome_is_kept(before, edits, writes, order)
+        savepoints.push(overlay.savepoint())
+        spec copies = copies + [overlay]
+        proof outcome_is_kept(before, overlay, updates, order)
       }
       :rollback(number) => {
-        edits.rollback(savepoints.get(number) else continue) catch _ {
+        overlay.rollback(savepoints.get(number) else continue) catch _ {
           refusals += 1
           continue
         }
 
-        proof outcome_is_kept(copies[number], edits, history.surviving, order)
+        proof outcome_is_kept(copies[number], overlay, history.surviving, order)
       }
       :release(number) => {
-        edits.release(savepoints.get(number) else continue) catch _ { refusals += 1 }
-        proof outcome_is_kept(before, edits, writes, order)
+        overlay.release(savepoints.get(number) else continue) catch _ { refusals += 1 }
+        proof outcome_is_kept(before, overlay, updates, order)
       }
-      :discard => edits.discard()
+      :discard => overlay.discard()
     }
   }
 
-  before_commit = edits
-  Outcome { before_commit, change_set: edits.commit(), refusals }
+  before_commit = overlay
+  Outcome { before_commit, change_set: overlay.commit(), refusals }
 }
 
 // Two deletions in a change set never overlap or meet. Where one ends at the key at which the next
@@ -295,37 +308,41 @@ pub proof fn deletions_never_meet(
   }
 }
 
-// Opens a savepoint in any overlay, takes any turns and rolls back. If the savepoint is still open,
+// Makes a call, and carries on if it's refused.
+fn make_call(edit overlay: Overlay<Int, Int>, call: AnyCall) {
+  match call {
+    :put(key, value) => overlay.put(key, value)
+    :delete(key) => overlay.delete(key)
+    :delete_range(range) => overlay.delete_range(range)
+    :forget(key) => overlay.forget(key)
+    :savepoint => _ = overlay.savepoint()
+    :rollback(savepoint) => overlay.rollback(savepoint) catch _ {}
+    :release(savepoint) => overlay.release(savepoint) catch _ {}
+    :discard => overlay.discard()
+  }
+}
+
+// Opens a savepoint in any overlay, makes any calls and rolls back. If the savepoint is still open,
 // the change set is exactly what it was.
-pub fn rollback_after_turns(edit edits: Overlay<Int, Int>, turns: [Turn]) -> Bool {
-  proved require edits.has_valid_order()
-  claim if result { identical(edits.change_set(), (old edits).change_set()) }
+pub fn rollback_after_calls(edit overlay: Overlay<Int, Int>, calls: [AnyCall]) -> Bool {
+  proved require overlay.has_valid_order()
+  claim if result { identical(overlay.change_set(), (old overlay).change_set()) }
 
-  start = edits.savepoint()
-  spec saved = edits
-  for turn in turns {
-    invariant identical(edits.key_order(), saved.key_order()) and edits.has_valid_order()
-    invariant if edits.is_open(start) {
-      edits.goes_back_to(start, saved)
+  start = overlay.savepoint()
+  spec saved = overlay
+  for call in calls {
+    invariant identical(overlay.key_order(), saved.key_order()) and overlay.has_valid_order()
+    invariant if overlay.is_open(start) {
+      overlay.goes_back_to(start, saved)
     } else {
-      edits.is_stale(start)
+      overlay.is_stale(start)
     }
 
-    match turn {
-      :advance(_) => {}  // A cursor can't edit the overlay.
-      :put(key, value) => edits.put(key, value)
-      :delete(key) => edits.delete(key)
-      :delete_range(range) => edits.delete_range(range)
-      :forget(key) => edits.forget(key)
-      :savepoint => _ = edits.savepoint()
-      :rollback(savepoint) => edits.rollback(savepoint) catch _ {}
-      :release(savepoint) => edits.release(savepoint) catch _ {}
-      :discard => edits.discard()
-    }
+    make_call(edit overlay, call)
   }
 
-  edits.rollback(start) catch _ { return false }
-  proof overlay.same_entries_same_change_set(edits, saved)
+  overlay.rollback(start) catch _ { return false }
+  proof same_entries_same_change_set(overlay, saved)
   true
 }
 
@@ -346,29 +363,29 @@ fn AnySource.scan(self, range: KeyRange<Int>) -> List<(Int, Int)> {
   @try_scan(range) else fail SourceDown {}
 }
 
-pub fn get_from_any(edits: Overlay<Int, Int>, key: Int, source: AnySource) -> Int? {
-  edits.get(key, wanted => source.try_lookup(wanted) else fail SourceDown {})
+pub fn get_from_any(overlay: Overlay<Int, Int>, key: Int, source: AnySource) -> Int? {
+  overlay.get(key, wanted => source.try_lookup(wanted) else fail SourceDown {})
 }
 
 pub fn next_from_any(
   edit cursor: Cursor<Int, Int>,
-  edits: Overlay<Int, Int>,
+  overlay: Overlay<Int, Int>,
   source: AnySource,
 ) -> (Int, Int)? {
   // The scan is never given an empty range, whatever it has returned before.
-  claim before AnySource.scan(_, asked) { not edits.key_order().is_empty(asked) }
+  claim before AnySource.scan(_, asked) { not overlay.key_order().is_empty(asked) }
 
-  cursor.next(edits, range => source.scan(range))
+  cursor.next(overlay, range => source.scan(range))
 }
 
 pub fn entries_from_any(
-  edits: Overlay<Int, Int>,
+  overlay: Overlay<Int, Int>,
   range: KeyRange<Int>,
   source: AnySource,
 ) -> List<(Int, Int)> {
-  claim before AnySource.scan(_, asked) { not edits.key_order().is_empty(asked) }
+  claim before AnySource.scan(_, asked) { not overlay.key_order().is_empty(asked) }
 
-  edits.entries(range, rest => source.scan(rest))
+  overlay.entries(range, rest => source.scan(rest))
 }
 
 // The claims about iteration assume a scan that follows the rules, so they'd say nothing if no real
@@ -389,94 +406,77 @@ fn scan_rows(
 
 // Iterating over any sorted list shows just the rows that applying the change set would leave.
 pub fn iterate_rows(
-  edits: Overlay<Int, Int>,
+  overlay: Overlay<Int, Int>,
   order: KeyOrder<Int>,
   rows: [(Int, Int)],
   page_size: Size,
   range: KeyRange<Int>,
 ) -> List<(Int, Int)> {
-  proved require identical(edits.key_order(), order) and order.is_valid()
+  proved require identical(overlay.key_order(), order) and order.is_valid()
   proved require is_rising(rows, order) and page_size > 0
   claim succeeds and is_rising(result, order)
   claim if succeeds {
     every key: Int, value: Int {
       result.has((key, value))
-        == (order.is_within(key, range) and match last_write(edits.changes(), key, order) {
+        == (order.is_within(key, range) and match last_write(overlay.changes(), key, order) {
           some(change) => change == :put(key, value)
           none => rows.has((key, value))
         })
     }
   }
 
-  edits.entries(range, rest => scan_rows(rows, order, page_size, rest))
+  overlay.entries(range, rest => scan_rows(rows, order, page_size, rest))
 }
 
-// A cursor's step is given a scan that fails for any ranges. A rollback or a release names any
-// savepoint at all.
-pub type Turn =
-  | advance(fn(KeyRange<Int>) -> Bool)
-  | put(Int, Int)
-  | delete(Int)
-  | delete_range(KeyRange<Int>)
-  | forget(Int)
-  | savepoint
-  | rollback(Savepoint<Int, Int>)
-  | release(Savepoint<Int, Int>)
-  | discard
+// A cursor's step, with a scan that fails for any ranges, or a call on its overlay.
+pub type Turn = step(fn(KeyRange<Int>) -> Bool) | call(AnyCall)
 
 // Takes any turns over `rows`, and then a step whose scan works. That gives the first entry that
 // the overlay now shows in the rest of the range, whatever failed or changed before it.
 pub fn step_after_turns(
-  edit edits: Overlay<Int, Int>,
+  edit overlay: Overlay<Int, Int>,
   order: KeyOrder<Int>,
   rows: [(Int, Int)],
   page_size: Size,
   range: KeyRange<Int>,
   turns: [Turn],
 ) -> ProofOnly<Bool> {
-  proved require identical(edits.key_order(), order) and order.is_valid()
+  proved require identical(overlay.key_order(), order) and order.is_valid()
   proved require is_rising(rows, order) and page_size > 0
   claim succeeds and result
 
   spec source = Source<Int, Int> { entries: rows }
   var cursor = Cursor<Int, Int>.new(range)
   for turn in turns {
-    invariant identical(edits.key_order(), order) and cursor.is_in_step(source, edits)
+    invariant identical(overlay.key_order(), order) and cursor.is_in_step(source, overlay)
 
     match turn {
-      :advance(is_down) => _ = cursor.next(edits, rest => {
+      :step(is_down) => _ = cursor.next(overlay, rest => {
         if is_down(rest) { fail SourceDown {} }
         scan_rows(rows, order, page_size, rest)
       }) catch _ {
         none
       }
-      :put(key, value) => edits.put(key, value)
-      :delete(key) => edits.delete(key)
-      :delete_range(deleted) => edits.delete_range(deleted)
-      :forget(key) => edits.forget(key)
-      :savepoint => _ = edits.savepoint()
-      :rollback(savepoint) => edits.rollback(savepoint) catch _ {}
-      :release(savepoint) => edits.release(savepoint) catch _ {}
-      :discard => edits.discard()
+      :call(call) => make_call(edit overlay, call)
     }
   }
 
   spec unvisited = cursor.unvisited()
-  entry = cursor.next(edits, rest => scan_rows(rows, order, page_size, rest))
-  proof_only(edits.shows_first(entry, unvisited, source))
+  entry = cursor.next(overlay, rest => scan_rows(rows, order, page_size, rest))
+  proof_only(overlay.shows_first(entry, unvisited, source))
 }
 
 // Takes a step over any source, commits, and takes another over `rows`. It returns the first step's
 // key and the second's entry. Nothing that was read before the commit is shown after it, or hides a
 // row.
 pub fn step_across_commit(
-  take edits: Overlay<Int, Int>,
+  take overlay: Overlay<Int, Int>,
   order: KeyOrder<Int>,
   before: AnySource,
   rows: [(Int, Int)],
   page_size: Size,
 ) -> (Int, (Int, Int)?)? {
-  proved require identical(edits.key_order(), order) and order.is_valid()
+  proved require identical(overlay.key_order(), order) and order.is_valid()
   proved require is_rising(rows, order) and page_size > 0
   claim if succeeds and result is some((last_key, some(entry))) {
     rows.has(entry) and order.is_before(last_key, entry.0)
@@ -491,9 +491,9 @@ pub fn step_across_commit(
   }
 
   var cursor = Cursor<Int, Int>.new()
-  (last_key, _) = try cursor.next(edits, range => before.try_scan(range) else fail SourceDown {})
-  _ = edits.commit()
-  (last_key, cursor.next(edits, rest => scan_rows(rows, order, page_size, rest)))
+  (last_key, _) = try next_from_any(edit cursor, overlay, before)
+  _ = overlay.commit()
+  (last_key, cursor.next(overlay, rest => scan_rows(rows, order, page_size, rest)))
 }
 
 // Forgetting.
@@ -501,26 +501,26 @@ pub fn step_across_commit(
 // Forgets a key in any overlay, and reads it by any spelling. No entry of the change set covers it,
 // and the read gives what the lookup does.
 pub fn read_forgotten(
-  edit edits: Overlay<Int, Int>,
+  edit overlay: Overlay<Int, Int>,
   key: Int,
   spelling: Int,
   source: AnySource,
 ) -> Int? {
-  spec order = (old edits).key_order()
+  spec order = (old overlay).key_order()
 
-  proved require edits.has_valid_order() and edits.key_order().is_same(key, spelling)
+  proved require overlay.has_valid_order() and overlay.key_order().is_same(key, spelling)
   claim if source.try_lookup(spelling) is some(stored) {
     succeeds and result == stored
   } else {
     fails
   }
 
-  claim every entry in edits.changes() { not entry.covers(spelling, order) } by {
-    change.each_entry_stands_alone(edits.changes(), order)
+  claim every entry in overlay.changes() { not entry.covers(spelling, order) } by {
+    change.each_entry_stands_alone(overlay.changes(), order)
   }
 
-  edits.forget(key)
-  get_from_any(edits, spelling, source)
+  overlay.forget(key)
+  get_from_any(overlay, spelling, source)
 }
 
 // What a read of one key, iteration and a commit give.
@@ -529,7 +529,7 @@ pub data Sight { value: Int?, entries: List<(Int, Int)>, change_set: List<Change
 // Forgets a key in any overlay, and looks at another before and after. A read, iteration and a
 // commit all give what they did.
 pub fn look_around_forgetting(
-  take edits: Overlay<Int, Int>,
+  take overlay: Overlay<Int, Int>,
   order: KeyOrder<Int>,
   rows: [(Int, Int)],
   page_size: Size,
@@ -537,7 +537,7 @@ pub fn look_around_forgetting(
   other: Int,
   stored: Int?,
 ) -> (Sight, Sight) {
-  proved require identical(edits.key_order(), order) and order.is_valid()
+  proved require identical(overlay.key_order(), order) and order.is_valid()
   proved require is_rising(rows, order) and page_size > 0 and not order.is_same(key, other)
   claim succeeds and result.0.value == result.1.value
   claim if succeeds {
@@ -552,16 +552,16 @@ pub fn look_around_forgetting(
   }
 
   before = Sight {
-    value: edits.get(other, _ => stored),
-    entries: iterate_rows(edits, order, rows, page_size, KeyRange {}),
-    change_set: edits.changes(),
+    value: overlay.get(other, _ => stored),
+    entries: iterate_rows(overlay, order, rows, page_size, KeyRange {}),
+    change_set: overlay.changes(),
   }
 
-  edits.forget(key)
+  overlay.forget(key)
   after = Sight {
-    value: edits.get(other, _ => stored),
-    entries: iterate_rows(edits, order, rows, page_size, KeyRange {}),
-    change_set: edits.commit(),
+    value: overlay.get(other, _ => stored),
+    entries: iterate_rows(overlay, order, rows, page_size, KeyRange {}),
+    change_set: overlay.commit(),
   }
 
   (before, after)
@@ -571,14 +571,17 @@ pub fn look_around_forgetting(
 
 // Tries one overlay's savepoint on another that has a different id, whatever each has been through.
 // It returns whether `is_open`, `rollback` and `release` all refused it.
-pub fn refuses_savepoint_of(edit edits: Overlay<Int, Int>, edit other: Overlay<Int, Int>) -> Bool {
-  proved require edits.given_id() != other.given_id()
-  claim result and identical(edits, old edits)
+pub fn refuses_savepoint_of(
+  edit overlay: Overlay<Int, Int>,
+  edit other: Overlay<Int, Int>,
+) -> Bool {
+  proved require overlay.given_id() != other.given_id()
+  claim result and identical(overlay, old overlay)
 
   savepoint = other.savepoint()
-  var refusals = if edits.is_open(savepoint) { 0 } else { 1 }
-  edits.rollback(savepoint) catch _ { refusals += 1 }
-  edits.release(savepoint) catch _ { refusals += 1 }
+  var refusals = if overlay.is_open(savepoint) { 0 } else { 1 }
+  overlay.rollback(savepoint) catch _ { refusals += 1 }
+  overlay.release(savepoint) catch _ { refusals += 1 }
   refusals == 3
 }
 
@@ -588,18 +591,18 @@ pub fn step_across_overlays(
   edit cursor: Cursor<Int, Int>,
   other: Overlay<Int, Int>,
   before: AnySource,
-  edits: Overlay<Int, Int>,
+  overlay: Overlay<Int, Int>,
   order: KeyOrder<Int>,
   rows: [(Int, Int)],
   page_size: Size,
 ) -> ProofOnly<Bool> {
-  proved require edits.given_id() != other.given_id()
-  proved require identical(edits.key_order(), order) and order.is_valid()
+  proved require overlay.given_id() != other.given_id()
+  proved require identical(overlay.key_order(), order) and order.is_valid()
   proved require is_rising(rows, order) and page_size > 0
   claim succeeds and result
 
   _ = next_from_any(edit cursor, other, before) catch _ { none }
   spec rest = cursor.unvisited()
-  entry = cursor.next(edits, range => scan_rows(rows, order, page_size, range))
-  proof_only(edits.shows_first(entry, rest, Source<Int, Int> { entries: rows }))
+  entry = cursor.next(overlay, range => scan_rows(rows, order, page_size, range))
+  proof_only(overlay.shows_first(entry, rest, Source<Int, Int> { entries: rows }))
 }
