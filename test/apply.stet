@@ -1,34 +1,27 @@
-// Times the loops that apply a change set in README.md's example and in the demo, on a map with a
-// million keys that they should leave alone.
+// Times README.md's loop that applies a change set, on a map with a million keys that it should
+// leave alone.
 
 import overlay { Bound, Change, KeyRange, Overlay, ascending }
 import sorted { SortedMap }
-import ../demo/main as ledger
-import ../example/readme
+import ../examples/sorted_map { apply }
 
 type Source = SortedMap<Text, Int>
-type Sample = readme | ledger
 
 data WrongAnswer { part: Text }
 data TooSlow { part: Text }
 
 // Applies one change at a time, so that a slow loop fails after a second and not after minutes.
-fn apply_in_time(sample: Sample, edit source: Source, changes: [Change<Text, Int>], name: Str) {
-  part = "{sample.name}, {name}"
+fn apply_in_time(edit source: Source, changes: [Change<Text, Int>], part: Str) {
   start = Clock.monotonic()
   for batch in changes.chunks(1) {
-    match sample {
-      :readme => readme.apply(edit source, batch)
-      :ledger => ledger.apply(edit source, batch)
-    }
-
+    apply(edit source, batch)
     if Clock.monotonic() - start > 1s { fail TooSlow { part } }
   }
 
   Console.print("{part}: {(Clock.monotonic() - start).ms()} ms")
 }
 
-fn rewrite_year(sample: Sample, take source: Source) {
+fn rewrite_year(take source: Source) {
   part = "a year that's deleted and put again"
   var edits = Overlay<Text, Int>.new(ascending)
   edits.delete_range(KeyRange { start: :including("2025/"), end: :excluding("2026/") })
@@ -38,7 +31,7 @@ fn rewrite_year(sample: Sample, take source: Source) {
   }
 
   changes = edits.commit()
-  apply_in_time(sample, edit source, changes, part)
+  apply_in_time(edit source, changes, part)
   if changes.size != 20_001 or source.size != 1_010_000 or source.values().sum() != 1_020_000 {
     fail WrongAnswer { part }
   }
@@ -47,7 +40,7 @@ fn rewrite_year(sample: Sample, take source: Source) {
 fn bounds_at(n: Int) -> List<Bound<Text>> { [:including("2026/{n}"), :excluding("2026/{n}")] }
 
 // These ranges have every kind of end, with the other keys after them, around them or before them.
-fn delete_small_ranges(sample: Sample, take source: Source) {
+fn delete_small_ranges(take source: Source) {
   open: List<Bound<Text>> = [:unbounded]
   for (part, starts, ends) in [
     ("small ranges at the front", open + bounds_at(1_000_000), bounds_at(1_000_002)),
@@ -62,7 +55,7 @@ fn delete_small_ranges(sample: Sample, take source: Source) {
     }
 
     size_before = source.size
-    apply_in_time(sample, edit source, changes, part)
+    apply_in_time(edit source, changes, part)
     if source.size != size_before - 3 { fail WrongAnswer { part } }
   }
 }
@@ -70,8 +63,6 @@ fn delete_small_ranges(sample: Sample, take source: Source) {
 fn main() {
   var source = Source.new()
   for n in 1_000_000..2_000_000 { _ = source.put("2026/{n}", 1) }
-  for sample in Sample.all {
-    delete_small_ranges(sample, copy source)
-    rewrite_year(sample, copy source)
-  }
+  delete_small_ranges(copy source)
+  rewrite_year(source)
 }

@@ -1,8 +1,8 @@
 #!/bin/sh
-# Code from before ranges that would overlook one, or take it for a single key, mustn't compile.
+# A caller's code that overlooks a deleted range, or takes it for a single key, mustn't compile.
 set -eu
 mkdir -p tmp
-caller=tmp/old_caller.stet
+caller=tmp/caller.stet
 trap 'rm -f "$caller"' EXIT
 
 compiles() {

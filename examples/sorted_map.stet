@@ -10,7 +10,7 @@ fn entries_from(settings: SortedMap<Text, Int>, start: Bound<Text>) -> Iter<Text
 }
 
 // Returns the source's first entries in a range, in key order.
-fn scan(settings: SortedMap<Text, Int>, range: KeyRange<Text>) -> List<(Text, Int)> {
+pub fn scan(settings: SortedMap<Text, Int>, range: KeyRange<Text>) -> List<(Text, Int)> {
   var page = List<(Text, Int)>()
   for entry in entries_from(settings, range.start) {
     page.push((entry.key, entry.value))

@@ -1,45 +1,14 @@
 // A ledger tries out a day's transfers, and applies only the batches that went through in full.
 
-import overlay { Bound, Change, Cursor, KeyRange, Overlay, ascending }
-import sorted { Iter, SortedMap }
+import overlay { Cursor, KeyRange, Overlay, ascending }
+import sorted { SortedMap }
+import ./sorted_map { apply, scan }
 
 type Balances = SortedMap<Text, Int>
 type Trial = Overlay<Text, Int>
 
 data Transfer { payer: Text, payee: Text, dollars: Int }
 data Overdrawn { account: Text }
-
-const page_size = 100
-
-fn entries_from(balances: Balances, start: Bound<Text>) -> Iter<Text, Int> {
-  match start {
-    :unbounded => balances.iter()
-    :including(name) => balances.iter().at_least(name)
-    :excluding(name) => balances.iter().greater_than(name)
-  }
-}
-
-// Returns the first page of a range. The overlay takes care of where the range ends.
-fn scan(balances: Balances, range: KeyRange<Text>) -> List<(Text, Int)> {
-  var page = List<(Text, Int)>()
-  for entry in entries_from(balances, range.start) {
-    page.push((entry.key, entry.value))
-    if page.size == page_size { break }
-  }
-
-  page
-}
-
-fn accounts_in(balances: Balances, range: KeyRange<Text>) -> List<Text> {
-  rest = entries_from(balances, range.start)
-  entries = match range.end {
-    :unbounded => rest
-    :including(name) => rest.at_most(name)
-    :excluding(name) => rest.less_than(name)
-  }
-
-  entries.map((name, _) => name)
-}
 
 // Paying into an account that doesn't exist opens it.
 fn add(edit trial: Trial, balances: Balances, account: Text, dollars: Int) {
@@ -68,19 +37,6 @@ fn close_empty_accounts(edit trial: Trial, balances: Balances) {
   var cursor = Cursor<Text, Int>.new()
   while cursor.next(trial, range => scan(balances, range)) is some((account, balance)) {
     if balance == 0 { trial.delete(account) }
-  }
-}
-
-// Puts can split a deleted range into thousands, so each one visits only its own keys.
-pub fn apply(edit balances: SortedMap<Text, Int>, changes: [Change<Text, Int>]) {
-  for change in changes {
-    match change {
-      :put(account, balance) => _ = balances.put(account, balance)
-      :delete(account) => _ = balances.remove(account)
-      :delete_range(range) => for account in accounts_in(balances, range) {
-        _ = balances.remove(account)
-      }
-    }
   }
 }
 

@@ -1,11 +1,10 @@
-// Callers copy README.md's example, so it's tested as the package is. readme.stet is that example,
-// apart from the name that it imports the package by.
+// Callers copy README.md's example, so it's tested as the package is. sorted_map.stet is that
+// example, apart from the name that it imports the package by.
 
-import ../demo/main as ledger
 import ../tests/writes { Write, overlay_after, range_of_keys }
 
 const readme_bytes: [u8] = embed "../README.md"
-const example_bytes: [u8] = embed "readme.stet"
+const example_bytes: [u8] = embed "sorted_map.stet"
 
 test "README.md shows the example that's tested here" {
   shown = example_bytes.replace("import overlay", "import local/overlay")
@@ -29,11 +28,6 @@ test "a queue that starts just after a key leaves that key" {
   expect edits.changes() == [:delete_range(KeyRange { ..queue, end: :including("zoom") })]
 }
 
-// The demo has the same loop as the example, so a test that calls this runs once with each.
-fn apply_by_each(edit source: SortedMap<Text, Int>, changes: [Change<Text, Int>]) {
-  if each(true, false) { apply(edit source, changes) } else { ledger.apply(edit source, changes) }
-}
-
 test "a change set with every kind of end is applied" {
   var source = map_of(List.filled_by(9, n => ("{Char(u8('a' + n))}", 10 * (n + 1))))
   var edits = Overlay<Text, Int>.new(ascending)
@@ -42,7 +36,7 @@ test "a change set with every kind of end is applied" {
   edits.delete_range(KeyRange { start: :excluding("h") })
   edits.put("e", 55)
   edits.forget("d")
-  apply_by_each(edit source, edits.commit())
+  apply(edit source, edits.commit())
   expect source.iter().map((key, value) => (key, value))
     == [("b", 20), ("d", 40), ("e", 55), ("h", 80)]
 }
@@ -99,6 +93,6 @@ test "applying any change set leaves just what iteration showed" (
 ) {
   var source = source_with(stored), edits = overlay_with(writes)
   shown = edits.entries(range => scan(source, range))
-  apply_by_each(edit source, edits.commit())
+  apply(edit source, edits.commit())
   expect source.iter().map((key, value) => (key, value)) == shown
 }
