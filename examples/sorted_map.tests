@@ -1,14 +1,50 @@
-// Callers copy README.md's example, so it's tested as the package is. sorted_map.stet is that
-// example, apart from the name that it imports the package by.
+// Callers copy these functions from README.md, so they're tested as the package is.
 
+import overlay { ascending }
 import ../tests/writes { Write, overlay_after, range_of_keys }
 
-const readme_bytes: [u8] = embed "../README.md"
-const example_bytes: [u8] = embed "sorted_map.stet"
+test "a section of the settings is reset, apart from a key that's forgotten" {
+  var settings = SortedMap<Text, Int>.new()
+  _ = settings.put("font.size", 18)
+  _ = settings.put("font.weight", 700)
+  _ = settings.put("volume", 5)
+  _ = settings.put("zoom", 100)
 
-test "README.md shows the example that's tested here" {
-  shown = example_bytes.replace("import overlay", "import local/overlay")
-  expect readme_bytes.contains(concat(["```stet\n", shown, "```\n"]))
+  times_opened = 1  // Count up each time that the dialog opens, so that no id is used twice.
+  var edits = Overlay<Text, Int>.new(ascending, id: times_opened)
+  edits.put("bass", 2)
+  edits.delete("zoom")
+
+  // Reset the font section, whose keys begin with "font.". The character after "." is "/".
+  edits.delete_range(KeyRange { start: :including("font."), end: :excluding("font/") })
+
+  // The arrow beside a field drops the edits to that field alone.
+  edits.forget("font.size")
+
+  before_preview = edits.savepoint()
+  edits.put("volume", 11)
+  expect edits.get("volume", key => settings.get(key)) == 11
+  edits.rollback(before_preview)
+  edits.release(before_preview)
+
+  expect edits.entries(range => scan(settings, range))
+    == [("bass", 2), ("font.size", 18), ("volume", 5)]
+  expect settings.keys() == ["font.size", "font.weight", "volume", "zoom"]
+
+  apply(edit settings, edits.commit())
+  expect settings.keys() == ["bass", "font.size", "volume"]
+}
+
+test "entries come off the front of a queue, and other keys stay" {
+  var source = SortedMap<Text, Int>.new(), edits = Overlay<Text, Int>.new(ascending, id: 2)
+  for n, key in ["account/ann", "job/1", "job/2", "zoom"] { _ = source.put(key, n + 1) }
+
+  jobs = KeyRange<Text> { start: :including("job/"), end: :excluding("job0") }
+  expect take_first(edit edits, source, jobs) == ("job/1", 2)
+  expect take_first(edit edits, source, jobs) == ("job/2", 3)
+  expect take_first(edit edits, source, jobs) is none
+  expect edits.entries(range => scan(source, range)) == [("account/ann", 1), ("zoom", 4)]
+  expect edits.commit() == [:delete_range(KeyRange { ..jobs, end: :including("job/2") })]
 }
 
 fn map_of(rows: [(Text, Int)]) -> SortedMap<Text, Int> {
