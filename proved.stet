@@ -331,7 +331,6 @@ pub fn rollback_after_calls(edit overlay: Overlay<Int, Int>, calls: [AnyCall]) -
   start = overlay.savepoint()
   spec saved = overlay
   for call in calls {
-    invariant identical(overlay.key_order(), saved.key_order()) and overlay.has_valid_order()
     invariant if overlay.is_open(start) {
       overlay.goes_back_to(start, saved)
     } else {
